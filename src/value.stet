@@ -1,0 +1,38 @@
+// What one field of an event holds, and how a text is split and joined again.
+import json
+
+// Being missing counts as a value, so that a default is just a mapping from `missing`.
+pub type Value =
+  | missing
+  | text(Text)
+  | other(Text)  // Any other JSON value, kept as its source so that no number is rounded.
+
+pub type Separator = Text where it.size > 0
+
+// Returns the text before the first separator. If there's no separator, that's the whole value.
+pub fn Value.before(self, separator: Separator) -> Value {
+  claim never panics
+
+  :text(whole) = self else return self
+  at = whole.find_bytes(separator) else return self
+  :text(whole[..at])
+}
+
+// Returns the text after the first separator. If there's no separator, it's missing rather than
+// empty, which keeps "a" apart from "a/".
+pub fn Value.after(self, separator: Separator) -> Value {
+  claim never panics
+
+  :text(whole) = self else return :missing
+  at = whole.find_bytes(separator) else return :missing
+  :text(whole[at + separator.size..])
+}
+
+// Spells the value as it's written in a history or an event.
+pub fn Value.spelling(self) -> Text {
+  match self {
+    :missing => "missing"
+    :text(text) => json.quote(text)
+    :other(source) => source
+  }
+}
