@@ -1,0 +1,25 @@
+// A tracking event.
+import ./value { Value }
+
+// Fields are found by their whole name, such as "scan.place.country", so nesting is only a matter
+// of how an event is read and written.
+pub type Event { pub readonly values: Map<Text, Value> }
+  // A missing field has no entry, so two events with the same fields are equal.
+  claim every _, value in @values { value is not :missing }
+
+pub fn Event.new() -> Event { Event { values: Map() } }
+
+pub fn Event.get(self, name: Str) -> Value { @values.get(name) else :missing }
+
+pub fn Event.set(edit self, name: Str, take value: Value) {
+  claim every other: Text {
+    @get(other) == if other == name { old value } else { (old self).get(other) }
+  }
+
+  if value is :missing { @values.swap_remove(name) } else { @values[name] = value }
+}
+
+pub proof fn equal_by_fields(a: Event, b: Event) {
+  require every name: Text { a.get(name) == b.get(name) }
+  claim a == b
+}
