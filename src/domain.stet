@@ -44,7 +44,7 @@ pub fn Domain.mapped(self, mapping: Mapping) -> Domain {
     if @open.has(from) { listed.add(to) }
   }
 
-  Domain { listed, open: @open }
+  Domain { listed, open: copy @open }
 }
 
 pub fn Domain.before(self, separator: Separator) -> Domain {

@@ -1,0 +1,201 @@
+// Reads a history, and checks each change against the fields that its version has.
+import scan { Scanner }
+import ./change { Change }
+import ./domain { Domain }
+import ./history { History, Version }
+import ./mapping { Mapping }
+import ./names
+import ./schema { BadChange, Schema }
+import ./tokens
+import ./value { Value }
+
+// Version names become part of file names, and are joined with ":" and "-to-".
+const version_characters = ascii_set_where(c => c is '0'..='9' | 'a'..='z' | '.' | '_')
+
+// `schema` is the format so far, and `changes` are those of the version that's being read.
+type Parser {
+  input: Scanner,
+  schema: Schema = Schema {},
+  changes: List<Change> = [],
+  version_names: Set<Text> = Set(),
+}
+
+pub fn parse(text: Str) -> History {
+  var parser = Parser { input: scan.new(text.trim_prefix("\u{feff}"), scan.Comments { line: "#" }) }
+  tokens.keyword(edit parser.input, "version")
+  var versions: List<Version> = [parser.version(is_first: true)]
+  first_schema = parser.schema
+  while tokens.accept(edit parser.input, "version") {
+    versions.push(parser.version(is_first: false))
+  }
+
+  History { schema: first_schema, versions }
+}
+
+fn Parser.version(edit self, is_first: Bool) -> Version {
+  name = @version_name()
+  while not @is_at_end_of_version() {
+    at = tokens.start(edit @input)
+    {
+      if is_first { @field() } else { @statement() }
+    } catch BadChange(bad) {
+      fail @input.error_at(at, bad.message)
+    }
+  }
+
+  Version { name, changes: replace(edit @changes, []) }
+}
+
+fn Parser.version_name(edit self) -> Text {
+  at = tokens.start(edit @input)
+  name = tokens.word(edit @input)
+  if name.is_empty() or not name.bytes.all(byte => version_characters.has(byte)) {
+    fail @input.error_at(
+      at,
+      "a version's name is made of digits, small letters, dots and underscores",
+    )
+  }
+
+  if @version_names.has(name) { fail @input.error_at(at, "there's already a version {name}") }
+  @version_names.add(name)
+  name
+}
+
+fn Parser.is_at_end_of_version(self) -> Bool {
+  var ahead = copy @input
+  ahead.skip_to_token() is none or tokens.accept(edit ahead, "version")
+}
+
+fn Parser.field(edit self) {
+  tokens.keyword(edit @input, "field")
+  name = tokens.name(edit @input)
+  is_optional = tokens.accept(edit @input, "optional")
+  @schema.insert(name, @domain(is_optional))
+}
+
+fn Parser.domain(edit self, is_optional: Bool) -> Domain {
+  at = tokens.start(edit @input)
+  var domain = match tokens.word(edit @input) {
+    "text" => Domain { open: :texts([]) }
+    "any" => Domain { open: :anything }
+    "codes" => Domain { listed: Set.of(tokens.literals(edit @input)) }
+    else => fail @input.error_at(at, "expected `text`, `codes` or `any`")
+  }
+
+  if is_optional { domain.listed.add(:missing) }
+  domain
+}
+
+fn Parser.statement(edit self) {
+  match tokens.word(edit @input) {
+    "add" => @add()
+    "allow" => @allow()
+    "default" => @default(tokens.name(edit @input))
+    "delete" => @delete()
+    "map" => @map()
+    "move" => @move()
+    "rename" => @rename()
+    "split" => @split()
+    else => fail BadChange {
+      message: "expected add, allow, default, delete, map, move, rename, split or version",
+    }
+  }
+}
+
+fn Parser.push(edit self, take change: Change) {
+  @schema.apply(change)
+  @changes.push(change)
+}
+
+// Older events don't have the new field, so it's optional until it has a default.
+fn Parser.add(edit self) {
+  name = tokens.name(edit @input)
+  @push(:add(name, @domain(is_optional: true)))
+  if @input.skip_to_token() == '=' { @default(name) }
+}
+
+fn Parser.allow(edit self) {
+  name = tokens.name(edit @input)
+  @push(:allow(name, Set.of(tokens.literals(edit @input))))
+}
+
+fn Parser.default(edit self, name: Str) {
+  @input.expect_token("=")
+  entries = Map.of_pairs([(Value.missing, tokens.literal(edit @input))])
+  @push(:recode(name, Mapping { entries }))
+}
+
+fn Parser.delete(edit self) {
+  name = tokens.name(edit @input)
+  members = @schema.fields_inside(name)
+  if members.is_empty() { return @push(:delete(name)) }
+  for member in members { @push(:delete(member)) }
+}
+
+fn Parser.map(edit self) {
+  name = tokens.name(edit @input)
+  var entries = Map<Value, Value>()
+  while entries.is_empty() or tokens.is_at_value(edit @input) {
+    old_codes = tokens.literals(edit @input)
+    @input.expect_token("=>")
+    new_code = tokens.literal(edit @input)
+    for code in old_codes {
+      if entries.has(code) {
+        fail BadChange { message: "{code.spelling()} is mapped twice" }
+      }
+
+      entries[code] = new_code
+    }
+  }
+
+  @push(:recode(name, Mapping { entries }))
+}
+
+fn Parser.move(edit self) {
+  from = tokens.name(edit @input)
+  tokens.keyword(edit @input, "to")
+  @move_field_or_group(from, tokens.name(edit @input))
+}
+
+fn Parser.rename(edit self) {
+  from = tokens.name(edit @input)
+  tokens.keyword(edit @input, "to")
+  last_part = tokens.name(edit @input)
+  if last_part.has('.') {
+    fail BadChange { message: "a rename stays in its group, so the new name has no dots" }
+  }
+
+  @move_field_or_group(from, names.renamed(from, last_part))
+}
+
+fn Parser.move_field_or_group(edit self, from: Str, to: Str) {
+  members = @schema.fields_inside(from)
+  if members.is_empty() { return @push(:move(from, to)) }
+  if names.is_inside(to, from) {
+    fail BadChange { message: "the group {from} can't move into itself" }
+  }
+
+  @schema.check_free(to)
+  for member in members { @push(:move(member, to + member[from.size..])) }
+}
+
+// A split into more than two fields becomes a series of splits, each of which cuts one field off
+// the front of the last.
+fn Parser.split(edit self) {
+  from = tokens.name(edit @input)
+  tokens.keyword(edit @input, "at")
+  separator = tokens.quoted(edit @input)
+  if separator.is_empty() { fail BadChange { message: "a separator can't be empty" } }
+  tokens.keyword(edit @input, "into")
+
+  var parts: List<Text> = [tokens.name(edit @input)]
+  while @input.eat_token(",") { parts.push(tokens.name(edit @input)) }
+  if parts.size < 2 {
+    fail BadChange { message: "a split needs at least two fields" }
+  }
+
+  rest = parts[parts.size - 1]
+  for at, first in parts[..parts.size - 1] {
+    @push(:split(if at == 0 { from } else { rest }, separator, first, rest))
+  }
+}

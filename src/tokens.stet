@@ -1,0 +1,79 @@
+// The words, names and values that a history is written in.
+import json
+import scan { Scanner }
+import ./value { Value }
+
+// Moves to the start of the next token, and returns its offset.
+pub fn start(edit input: Scanner) -> Size {
+  _ = input.skip_to_token()
+  input.offset()
+}
+
+pub fn word(edit input: Scanner) -> Text {
+  _ = input.skip_to_token()
+  input.eat_chars_while(
+    c => not (c.is_space() or c.is_unsafe_to_print() or c is '"' | '#' | ',' | '=')
+  )
+}
+
+// Skips the next word if it's `keyword`.
+pub fn accept(edit input: Scanner, keyword: Str) -> Bool {
+  var ahead = copy input
+  if word(edit ahead) != keyword { return false }
+  input = ahead
+  true
+}
+
+pub fn keyword(edit input: Scanner, expected: Str) {
+  at = start(edit input)
+  if not accept(edit input, expected) { fail input.error_at(at, "expected `{expected}`") }
+}
+
+pub fn name(edit input: Scanner) -> Text {
+  at = start(edit input)
+  found = word(edit input)
+  if found.split('.').any(part => part.is_empty()) {
+    fail input.error_at(at, "expected a field's name")
+  }
+
+  found
+}
+
+pub fn is_at_value(edit input: Scanner) -> Bool {
+  if input.skip_to_token() is some('"' | '-' | '0'..='9') { return true }
+  var ahead = copy input
+  word(edit ahead) is "true" | "false" | "null"
+}
+
+pub fn literal(edit input: Scanner) -> Value {
+  at = start(edit input)
+  if input.peek_byte() == '"' { return :text(quoted(edit input)) }
+  found = word(edit input)
+  if found is "true" | "false" | "null" or json.Number.of(found) is not none {
+    return :other(found)
+  }
+
+  fail input.error_at(at, "expected a text in quotes, a number, true, false or null")
+}
+
+pub fn quoted(edit input: Scanner) -> Text {
+  at = start(edit input)
+  if not input.eat("\"") { fail input.error_at(at, "expected a text in quotes") }
+  while not input.eat("\"") {
+    _ = input.eat("\\")
+    if input.next() is none | some('\n') {
+      fail input.error_at(at, "this text has no closing quote")
+    }
+  }
+
+  source = input.text_since(at)
+  if json.unquote(source) is some(text) and not json.has_lone_surrogate(source) { return text }
+  fail input.error_at(at, "this text isn't a valid JSON string")
+}
+
+// Reads one or more values with commas between them.
+pub fn literals(edit input: Scanner) -> List<Value> {
+  var values: List<Value> = [literal(edit input)]
+  while input.eat_token(",") { values.push(literal(edit input)) }
+  values
+}
