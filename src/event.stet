@@ -7,6 +7,9 @@ pub type Event { pub readonly values: Map<Text, Value> }
   // A missing field has no entry, so two events with the same fields are equal.
   claim every _, value in @values { value is not :missing }
 
+// An event that can't be converted.
+pub data BadEvent { message: Text }
+
 pub fn Event.new() -> Event { Event { values: Map() } }
 
 pub fn Event.get(self, name: Str) -> Value { @values.get(name) else :missing }

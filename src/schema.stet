@@ -1,7 +1,7 @@
 // The format of one version: which fields its events have, and which changes make sense for it.
 import ./change { Change }
 import ./domain { Domain }
-import ./event { Event }
+import ./event { BadEvent, Event }
 import ./mapping { Mapping }
 import ./names
 
@@ -15,8 +15,15 @@ pub spec fn Schema.fits(self, event: Event) -> Bool {
     and every name, _ in event.values { @fields.has(name) }
 }
 
+pub fn Schema.check(self, event: Event) {
+  claim succeeds == @fits(event)
+
+  name = @misfit(event) else return
+  fail BadEvent { message: "{name} can't be {event.get(name).spelling()}" }
+}
+
 // Returns the name of a field that keeps the event from being one of this version's.
-pub fn Schema.misfit(self, event: Event) -> Text? {
+fn Schema.misfit(self, event: Event) -> Text? {
   claim (result is none) == @fits(event)
 
   for name, domain in @fields {

@@ -1,0 +1,92 @@
+// Events as lines of JSON.
+import json
+import ./event { BadEvent, Event }
+import ./names
+import ./value { Value }
+
+// The names of a version's fields. Only they can tell whether an object is a group of fields or
+// the value of a single one.
+pub type Layout { fields: Set<Text>, groups: Set<Text> }
+
+pub fn Layout.new(fields: [Text]) -> Layout {
+  var groups = Set<Text>()
+  for field in fields {
+    for group in names.groups_around(field) { groups.add(group) }
+  }
+
+  Layout { fields: Set.of(fields), groups }
+}
+
+const any_depth = json.Options { max_depth: 10_000, keep_deeper_raw: true }
+
+pub fn decode(line: [u8], layout: Layout) -> Event {
+  // These would all be read as U+FFFD, which would merge different texts.
+  if json.has_lone_surrogate(line) {
+    fail BadEvent { message: "a text has half of a surrogate pair" }
+  }
+
+  document = json.parse_with(line, any_depth) catch e { fail BadEvent { message: "{e}" } }
+  var event = Event.new()
+  decode_group(document.root(), "", layout, edit event)
+  event
+}
+
+fn decode_group(node: json.Node, group: Str, layout: Layout, edit event: Event) {
+  :object(members) = node.value() else {
+    subject = if group.is_empty() { "an event" } else { group }
+    fail BadEvent { message: "{subject} has to be an object" }
+  }
+
+  for member in members {
+    name: Text = if group.is_empty() { member.name } else { "{group}.{member.name}" }
+    if member.name.has('.') {
+      fail BadEvent { message: "the key {json.quote(member.name)} has a dot in it" }
+    } else if layout.fields.has(name) {
+      event.set(name, decode_value(member.value))
+    } else if layout.groups.has(name) {
+      decode_group(member.value, name, layout, edit event)
+    } else {
+      fail BadEvent { message: "this version has no field {json.quote(name)}" }
+    }
+  }
+}
+
+fn decode_value(node: json.Node) -> Value {
+  if node.as_text() is some(text) { :text(text) } else { :other(node.json()) }
+}
+
+// Writes the fields in the order of their whole names, which keeps each group's fields together,
+// and gives equal events the same bytes.
+pub fn encode(event: Event) -> Text {
+  var fields = List<Str>()
+  for name, _ in event.values { fields.push(name) }
+  fields.sort()
+
+  var out = ""
+  encode_group(event, fields, 0, edit out)
+  out
+}
+
+// The names in `fields` all start with their group's name and a dot, which take `prefix` bytes.
+fn encode_group(event: Event, fields: [Str], prefix: Int, edit out: Text) {
+  out.push('{')
+  var at = 0
+  while at < fields.size {
+    if at > 0 { out.push(',') }
+    name = fields[at]
+    (key, below) = name[prefix..].cut('.')
+    json.quote_into(edit out, key)
+    out.push(':')
+    if below is none {
+      out.add(event.values[name].spelling())
+      at += 1
+    } else {
+      group = name[..prefix + key.size]
+      count = fields[at..].partition_point(field => names.is_inside(field, group))
+      encode_group(event, fields[at..at + count], group.size + 1, edit out)
+      at += count
+    }
+  }
+
+  out.push('}')
+}
