@@ -3,6 +3,7 @@ import ./change { Change, replay, value_after }
 import ./event { Event, equal_by_fields }
 import ./formula { Formula }
 import ./schema { Schema }
+import ./simplify
 import ./value { Value }
 
 // Takes events that fit `source`, and has a formula for each field of the newer version.
@@ -49,7 +50,7 @@ pub fn compile(source: Schema, changes: [Change]) -> Converter {
     converter.follow(change)
   }
 
-  converter
+  converter.simplified()
 }
 
 // A direct converter accepts every event of its version, and gives exactly the same record as
@@ -103,4 +104,30 @@ pub fn Converter.follow(edit self, change: Change) {
 
 fn Converter.remove(edit self, name: Str) -> Formula {
   @formulas.swap_remove(name) else :constant(:missing)
+}
+
+fn Converter.simplified(self) -> Converter {
+  claim identical(result.source, @source)
+  claim every event: Event {
+    if @source.fits(event) {
+      every name: Text { result.value_of(event, name) == @value_of(event, name) }
+    }
+  }
+
+  var formulas = Map<Text, Formula>()
+  for name, formula in @formulas {
+    invariant every field: Text {
+      formulas.has(field) == (@formulas.has(field) and not _rest.has(field))
+    }
+
+    invariant every field, shorter in formulas {
+      every event: Event {
+        if @source.fits(event) { shorter.value_in(event) == @value_of(event, field) }
+      }
+    }
+
+    formulas[name] = simplify.simplified(formula, @source)
+  }
+
+  Converter { source: @source, formulas }
 }

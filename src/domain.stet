@@ -54,7 +54,12 @@ pub fn Domain.before(self, separator: Separator) -> Domain {
 
   var listed = Set<Value>()
   for value in @listed { listed.add(value.before(separator)) }
-  open: Open = if @open is :texts(without) { :texts(without + [separator]) } else { @open }
+  open: Open = if @open is :texts(without) {
+    :texts(copy without + [separator])
+  } else {
+    copy @open
+  }
+
   Domain { listed, open }
 }
 
@@ -67,5 +72,5 @@ pub fn Domain.after(self, separator: Separator) -> Domain {
   for value in @listed { listed.add(value.after(separator)) }
   if not @is_finite() { listed.add(:missing) }
   never_splits = @open is :texts(without) and without.has(separator)
-  Domain { listed, open: if never_splits { :nothing } else { @open } }
+  Domain { listed, open: if never_splits { :nothing } else { copy @open } }
 }

@@ -1,4 +1,6 @@
 // How one field of a converted event is worked out from the original.
+import json
+import ./domain { Domain }
 import ./event { Event }
 import ./mapping { Mapping }
 import ./value { Separator, Value }
@@ -15,6 +17,19 @@ pub fn Step.apply(self, value: Value) -> Value {
     :recode(mapping) => mapping.apply(value)
     :before(separator) => value.before(separator)
     :after(separator) => value.after(separator)
+  }
+}
+
+// Returns a domain with every value that this step can make from one in `domain`.
+pub fn Step.image(self, domain: Domain) -> Domain {
+  claim every value: Value {
+    if domain.has(value) { result.has(@apply(value)) }
+  }
+
+  match self {
+    :recode(mapping) => domain.mapped(mapping)
+    :before(separator) => domain.before(separator)
+    :after(separator) => domain.after(separator)
   }
 }
 
@@ -61,5 +76,22 @@ pub fn Formula.then(take self, take step: Step) -> Formula {
   match take self {
     :constant(value) => :constant(step.apply(value))
     :field(name, steps) => :field(name, steps + [step])
+  }
+}
+
+// Spells the formula as a pipeline, as in `loc | after "/" | map missing => "?"`.
+pub fn Formula.spelling(self) -> Text {
+  match self {
+    :constant(value) => value.spelling()
+    :field(name, steps) => name + steps.map(step => " | {step.spelling()}").join("")
+  }
+}
+
+fn Step.spelling(self) -> Text {
+  match self {
+    :recode(mapping) =>
+      "map " + mapping.entries.map((from, to) => "{from.spelling()} => {to.spelling()}").join(", ")
+    :before(separator) => "before {json.quote(separator)}"
+    :after(separator) => "after {json.quote(separator)}"
   }
 }
