@@ -3,6 +3,8 @@ import cli
 import io
 import system
 import ./change { replay }
+import ./converter { compile }
+import ./converter_file { ConverterFile }
 import ./event { BadEvent, Event }
 import ./event_json { Layout }
 import ./history { History }
@@ -10,13 +12,22 @@ import ./parser
 
 // Compiles a history of format changes into direct converters for tracking events.
 type Command =
-  | replay(history: cli.File, pair: Text, Input)  // upgrade events by applying each change in order
+  | compile(history: cli.File, pairs: Pairs, Output)  // write a converter for each pair OLD:NEW
+  | convert(converter: cli.File, Input)               // run events through a converter
+  | replay(history: cli.File, pair: Text, Input)      // upgrade events one change at a time
+
+type Pairs = List<Text> where it.size > 0
+
+data Output {
+  out: cli.File,  // the folder to write to
+}
 
 data Input {
   events: cli.File?,  // JSON events, one on each line (default: standard input)
 }
 
 Command is cli.Cli
+Output is cli.Cli { out as "--out FOLDER" }
 Input is cli.Cli { events as "EVENTS" }
 
 // A failure that ends the run.
@@ -44,6 +55,8 @@ fn complain(message: Str) { io.print_error("upgrades: {system.unquoted_line(mess
 
 fn run(command: Command) {
   match command {
+    :compile(file, pairs, output) => emit(read_spans(file, pairs), output.out.path())
+    :convert(file, input) => convert_events(read_converter(file), input)
     :replay(file, pair, input) => replay_events(span_of(read_history(file), pair), input)
   }
 }
@@ -55,10 +68,45 @@ fn read_history(file: cli.File) -> History {
   }
 }
 
+// All the pairs are checked before anything is written.
+fn read_spans(file: cli.File, pairs: [Text]) -> List<History> {
+  whole = read_history(file)
+  pairs.map(pair => span_of(whole, pair))
+}
+
 fn span_of(whole: History, pair: Str) -> History {
   (from, some(to)) = pair.cut(':')
     else fail Failure { message: "{pair}: a pair is written as OLD:NEW" }
   whole.between(from, to) catch bad { fail Failure { message: "{pair}: {bad.message}" } }
+}
+
+fn emit(spans: [History], folder: Path) {
+  io.make_folders(folder)
+  for span in spans {
+    converter = compile(span.schema, span.changes())
+    forward = ConverterFile { older: span.oldest(), newer: span.newest(), converter }
+    save(folder, forward.name(), forward.encode())
+  }
+}
+
+fn save(folder: Path, name: Str, contents: Str) {
+  io.save("{folder}/{name}", contents)
+  Console.print("wrote {name}")
+}
+
+fn read_converter(file: cli.File) -> ConverterFile {
+  contents = io.read(file.path())
+  converter_file.decode(contents) catch bad {
+    fail Failure { message: "{file} isn't a converter: {bad.message}" }
+  }
+}
+
+fn convert_events(file: ConverterFile, input: Input) {
+  convert_lines(
+    input,
+    Layout(file.converter.source.fields.keys()),
+    event => file.converter.convert(event),
+  )
 }
 
 fn replay_events(span: History, input: Input) {

@@ -1,5 +1,5 @@
 // These tests run the real main on a simulated machine.
-import server/scenarios { CommandResult, run_command }
+import server/scenarios { CommandResult, read_file, run_command }
 
 const parcel_history: Str = embed "../examples/parcel.history"
 const v1_events: Str = embed "../examples/v1.jsonl"
@@ -58,5 +58,23 @@ test "a bad history, pair or file stops the run" with scenarios {
     expect run_command("replay parcel 3:1") == stopped("3:1: version 3 isn't older than version 1")
     expect run_command("replay parcel 1:6 x") == stopped(`"x": no such file or folder`)
     expect run_command("--help").stdout.contains("usage")
+  })
+}
+
+test "a compiled converter prints what replay does" with scenarios {
+  with_tool(() => {
+    expect run_command("compile parcel 1:6 1:4 4:6 --out out").exit_code == 0
+    expect run_command("convert out/1-to-6.json v1") == CommandResult { stdout: v6_events }
+
+    v4_events = run_command("convert out/1-to-4.json v1").stdout
+    expect run_command("convert out/4-to-6.json", input: v4_events)
+      == CommandResult { stdout: v6_events }
+  })
+}
+
+test "nothing is written if one of the pairs is wrong" with scenarios {
+  with_tool(() => {
+    expect run_command("compile parcel 1:6 1:7 --out out") == stopped("1:7: there's no version 7")
+    expect read_file("out/1-to-6.json") is none
   })
 }

@@ -1,7 +1,7 @@
 // The words, names and values that a history is written in.
 import json
 import scan { Scanner }
-import ./value { Value }
+import ./value { Value, is_bare_literal }
 
 // Moves to the start of the next token, and returns its offset.
 pub fn start(edit input: Scanner) -> Size {
@@ -49,9 +49,7 @@ pub fn literal(edit input: Scanner) -> Value {
   at = start(edit input)
   if input.peek_byte() == '"' { return :text(quoted(edit input)) }
   found = word(edit input)
-  if found is "true" | "false" | "null" or json.Number.of(found) is not none {
-    return :other(found)
-  }
+  if is_bare_literal(found) { return :other(found) }
 
   fail input.error_at(at, "expected a text in quotes, a number, true, false or null")
 }

@@ -36,3 +36,8 @@ pub fn Value.spelling(self) -> Text {
     :other(source) => source
   }
 }
+
+// Says whether this is JSON for a code that isn't a text.
+pub fn is_bare_literal(source: Str) -> Bool {
+  source is "true" | "false" | "null" or json.Number.of(source) is not none
+}
