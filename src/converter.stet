@@ -13,11 +13,14 @@ pub spec fn Converter.value_of(self, event: Event, name: Text) -> Value {
   if @formulas.get(name) is some(formula) { formula.value_in(event) } else { :missing }
 }
 
+// Says whether the converter accepts `original`, and turns it into `converted`.
+pub spec fn Converter.turns(self, original: Event, converted: Event) -> Bool {
+  @source.fits(original) and every name: Text { converted.get(name) == @value_of(original, name) }
+}
+
 pub fn Converter.convert(self, event: Event) -> Event {
   claim succeeds == @source.fits(event)
-  claim if succeeds {
-    every name: Text { result.get(name) == @value_of(event, name) }
-  }
+  claim if succeeds { @turns(event, result) }
 
   @source.check(event)
   var converted = Event.new()

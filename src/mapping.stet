@@ -14,3 +14,10 @@ pub fn Mapping.then(self, next: Mapping) -> Mapping {
   for from, to in @entries { entries[from] = next.apply(to) }
   Mapping { entries }
 }
+
+// Returns each value that's on either side of an entry, once.
+pub fn Mapping.mentioned(self) -> List<Value> {
+  claim every from, to in @entries { result.has(from) and result.has(to) }
+
+  Set.of(@entries.keys() + @entries.values()).keys()
+}

@@ -28,6 +28,15 @@ pub fn Value.after(self, separator: Separator) -> Value {
   :text(whole[at + separator.size..])
 }
 
+// Undoes a split.
+pub fn joined(first: Value, separator: Separator, rest: Value) -> Value {
+  claim every whole: Value {
+    if first == whole.before(separator) and rest == whole.after(separator) { result == whole }
+  }
+
+  if first is :text(start) and rest is :text(end) { :text(start + separator + end) } else { first }
+}
+
 // Spells the value as it's written in a history or an event.
 pub fn Value.spelling(self) -> Text {
   match self {
