@@ -26,3 +26,21 @@ pub proof fn equal_by_fields(a: Event, b: Event) {
   require every name: Text { a.get(name) == b.get(name) }
   claim a == b
 }
+
+// Returns the name of a field in which the two events differ.
+pub fn Event.difference_from(self, other: Event) -> Text? {
+  claim if result is some(name) { @get(name) != other.get(name) }
+  claim if result is none {
+    every name: Text { @get(name) == other.get(name) }
+  }
+
+  for name, value in @values {
+    if value != other.get(name) { return name }
+  }
+
+  for name, value in other.values {
+    if value != @get(name) { return name }
+  }
+
+  none
+}

@@ -1,10 +1,10 @@
 // Works out how to get an original field back from a converted event, or else what has been lost.
 import ./converter { Converter }
 import ./domain { Domain }
-import ./event { Event }
+import ./event { BadEvent, Event }
 import ./formula { Step, outcome, run_steps }
 import ./mapping { Mapping }
-import ./value { Separator, Value, joined }
+import ./value { Separator, Value, halves_determine_whole, joined }
 
 // A field of the converted event, and the steps that lead to it from the value being recovered.
 data Use { field: Str, steps: [Step] }
@@ -33,18 +33,42 @@ pub spec fn Recipe.gives(self, event: Event, value: Value) -> Bool {
   }
 }
 
+pub proof fn gives_one_value(recipe: Recipe, event: Event) {
+  claim every a: Value {
+    every b: Value {
+      if recipe.gives(event, a) and recipe.gives(event, b) { a == b }
+    }
+  }
+
+  match recipe {
+    :read_field(_) | :look_up(_, _) => {}
+    :unmap(_, mapped) => gives_one_value(mapped, event)
+    :join(first, separator, rest) => {
+      gives_one_value(first, event)
+      gives_one_value(rest, event)
+      halves_determine_whole(separator)
+    }
+  }
+}
+
 pub fn Recipe.evaluate(self, event: Event) -> Value {
   claim every value: Value {
-    if @gives(event, value) { result == value }
+    if @gives(event, value) { succeeds and result == value }
   }
 
   match self {
     :read_field(name) => event.get(name)
-    // Codes that aren't in the table come from no old event, which the caller has to check for.
-    :look_up(fields, originals) => originals.get(fields.map(name => event.get(name))) else :missing
+    :look_up(fields, originals) =>
+      originals.get(fields.map(name => event.get(name))) else fail no_older_form(event, fields)
     :unmap(inverse, mapped) => inverse.apply(mapped.evaluate(event))
     :join(first, separator, rest) => joined(first.evaluate(event), separator, rest.evaluate(event))
   }
+}
+
+// Refuses an event because of what it has in these fields.
+pub fn no_older_form(event: Event, fields: [Text]) -> BadEvent {
+  found = fields.map(name => "{name} is {event.get(name).spelling()}").join(" and ")
+  BadEvent { message: "the older version can't say that {found}" }
 }
 
 // Says whether the event's fields are what these uses make from `value`.
@@ -60,15 +84,18 @@ spec fn Recipe.recovers(self, domain: Domain, uses: [Use]) -> Bool {
   }
 }
 
-pub fn recover_field(converter: Converter, name: Text) -> Recovery {
-  require converter.source.fields.has(name)
-  claim if result is :possible(recipe) {
-    every original: Event {
-      every converted: Event {
-        if converter.turns(original, converted) { recipe.gives(converted, original.get(name)) }
-      }
+// Says whether the recipe gets the field `name` back from every event that the converter makes.
+pub spec fn Recipe.restores(self, converter: Converter, name: Text) -> Bool {
+  every original: Event {
+    every converted: Event {
+      if converter.turns(original, converted) { @gives(converted, original.get(name)) }
     }
   }
+}
+
+pub fn recover_field(converter: Converter, name: Text) -> Recovery {
+  require converter.source.fields.has(name)
+  claim if result is :possible(recipe) { recipe.restores(converter, name) }
 
   var uses = List<Use>()
   for field, formula in converter.formulas {
