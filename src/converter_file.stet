@@ -4,13 +4,22 @@ import ./converter { Converter }
 import ./formula { Formula }
 import ./value { Value, is_bare_literal }
 
-pub data ConverterFile { older: Text, newer: Text, converter: Converter }
+pub type Direction = forward | backward
+
+// A reverse converter's file holds the forward formulas too. They're inverted when it's loaded, so
+// not even an edited file can reverse an upgrade that loses something.
+pub data ConverterFile { older: Text, newer: Text, direction: Direction, converter: Converter }
 
 pub ConverterFile is Json { is_saved = true }
 
 pub data BadFile { message: Text }
 
-pub fn ConverterFile.name(self) -> Text { "{@older}-to-{@newer}.json" }
+pub fn ConverterFile.name(self) -> Text {
+  match @direction {
+    :forward => "{@older}-to-{@newer}.json"
+    :backward => "{@newer}-to-{@older}.json"
+  }
+}
 
 pub fn ConverterFile.encode(self) -> Text { json.pretty(json.encode(self)) + "\n" }
 

@@ -3,7 +3,12 @@ import ./samples { Edit, Kind }
 
 fn file_of(a: Kind, b: Kind, edits: [Edit]) -> ConverterFile {
   history = samples.history_of(a, b, edits)
-  ConverterFile { older: "1", newer: "2", converter: compile(history.schema, history.changes()) }
+  ConverterFile {
+    older: "1",
+    newer: "2",
+    direction: :forward,
+    converter: compile(history.schema, history.changes()),
+  }
 }
 
 test "a converter reads back as it was written" (a: Kind, b: Kind, edits: List<Edit>) {

@@ -9,6 +9,7 @@ import ./event { BadEvent, Event }
 import ./event_json { Layout }
 import ./history { History }
 import ./parser
+import ./reverse { Reverse }
 
 // Compiles a history of format changes into direct converters for tracking events.
 type Command =
@@ -82,11 +83,25 @@ fn span_of(whole: History, pair: Str) -> History {
 
 fn emit(spans: [History], folder: Path) {
   io.make_folders(folder)
-  for span in spans {
-    converter = compile(span.schema, span.changes())
-    forward = ConverterFile { older: span.oldest(), newer: span.newest(), converter }
-    save(folder, forward.name(), forward.encode())
+  for span in spans { emit_pair(span, folder) }
+}
+
+fn emit_pair(span: History, folder: Path) {
+  converter = compile(span.schema, span.changes())
+  forward = ConverterFile {
+    older: span.oldest(),
+    newer: span.newest(),
+    direction: :forward,
+    converter,
   }
+
+  backward = ConverterFile { ..forward, direction: :backward }
+
+  // The history may have changed since an earlier run. That run's reverse converter goes first, so
+  // that it's never left beside a converter that it doesn't undo.
+  io.remove("{folder}/{backward.name()}")
+  save(folder, forward.name(), forward.encode())
+  if Reverse.of(converter) is not none { save(folder, backward.name(), backward.encode()) }
 }
 
 fn save(folder: Path, name: Str, contents: Str) {
@@ -102,11 +117,16 @@ fn read_converter(file: cli.File) -> ConverterFile {
 }
 
 fn convert_events(file: ConverterFile, input: Input) {
-  convert_lines(
-    input,
-    Layout(file.converter.source.fields.keys()),
-    event => file.converter.convert(event),
-  )
+  forward = file.converter
+  match file.direction {
+    :forward =>
+      convert_lines(input, Layout(forward.source.fields.keys()), event => forward.convert(event))
+    :backward => {
+      backward = Reverse.of(forward)
+        else fail Failure { message: "this upgrade loses information, so it has no reverse" }
+      convert_lines(input, Layout(forward.formulas.keys()), event => backward.convert(event))
+    }
+  }
 }
 
 fn replay_events(span: History, input: Input) {

@@ -1,5 +1,5 @@
 // These tests run the real main on a simulated machine.
-import server/scenarios { CommandResult, read_file, run_command }
+import server/scenarios { CommandResult, read_file, run_command, write_file }
 
 const parcel_history: Str = embed "../examples/parcel.history"
 const v1_events: Str = embed "../examples/v1.jsonl"
@@ -76,5 +76,32 @@ test "nothing is written if one of the pairs is wrong" with scenarios {
   with_tool(() => {
     expect run_command("compile parcel 1:6 1:7 --out out") == stopped("1:7: there's no version 7")
     expect read_file("out/1-to-6.json") is none
+  })
+}
+
+const lossless = "version 1 field st codes 1, 2  version 2 map st 1 => 3"
+const lossy = "version 1 field st codes 1, 2  version 2 map st 1 => 2"
+
+test "a reverse converter is written for a lossless pair, and withdrawn once it's lossy"
+    with scenarios {
+  with_tool(() => {
+    write_file("history", lossless)
+    expect run_command("compile history 1:2 --out out").exit_code == 0
+    expect run_command("convert out/2-to-1.json", input: `{"st":3}`)
+      == CommandResult { stdout: `{"st":1}` + "\n" }
+
+    write_file("history", lossy)
+    expect run_command("compile history 1:2 --out out").exit_code == 0
+    expect read_file("out/2-to-1.json") is none
+  })
+}
+
+test "editing a lossy converter's direction doesn't make a reverse converter" with scenarios {
+  with_tool(() => {
+    expect run_command("compile parcel 1:6 --out out").exit_code == 0
+    forward = read_file("out/1-to-6.json") else panic("it was just written")
+    write_file("forged", forward.replace("forward", "backward"))
+    expect run_command("convert forged")
+      == stopped("this upgrade loses information, so it has no reverse")
   })
 }
