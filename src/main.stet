@@ -9,11 +9,13 @@ import ./event { BadEvent, Event }
 import ./event_json { Layout }
 import ./history { History }
 import ./parser
+import ./report
 import ./reverse { Reverse }
 
 // Compiles a history of format changes into direct converters for tracking events.
 type Command =
-  | compile(history: cli.File, pairs: Pairs, Output)  // write a converter for each pair OLD:NEW
+  | compile(history: cli.File, pairs: Pairs, Output)  // write converters for each pair OLD:NEW
+  | report(history: cli.File, pairs: Pairs)           // print what survives, merges or disappears
   | convert(converter: cli.File, Input)               // run events through a converter
   | replay(history: cli.File, pair: Text, Input)      // upgrade events one change at a time
 
@@ -57,6 +59,7 @@ fn complain(message: Str) { io.print_error("upgrades: {system.unquoted_line(mess
 fn run(command: Command) {
   match command {
     :compile(file, pairs, output) => emit(read_spans(file, pairs), output.out.path())
+    :report(file, pairs) => print_reports(read_spans(file, pairs))
     :convert(file, input) => convert_events(read_converter(file), input)
     :replay(file, pair, input) => replay_events(span_of(read_history(file), pair), input)
   }
@@ -81,6 +84,11 @@ fn span_of(whole: History, pair: Str) -> History {
   whole.between(from, to) catch bad { fail Failure { message: "{pair}: {bad.message}" } }
 }
 
+fn print_reports(spans: [History]) {
+  reports = spans.map(span => report.write(span, compile(span.schema, span.changes())))
+  io.write_stdout(reports.join("\n"))
+}
+
 fn emit(spans: [History], folder: Path) {
   io.make_folders(folder)
   for span in spans { emit_pair(span, folder) }
@@ -96,11 +104,14 @@ fn emit_pair(span: History, folder: Path) {
   }
 
   backward = ConverterFile { ..forward, direction: :backward }
+  report_name = "{span.oldest()}-to-{span.newest()}.txt"
 
-  // The history may have changed since an earlier run. That run's reverse converter goes first, so
-  // that it's never left beside a converter that it doesn't undo.
+  // The history may have changed since an earlier run. That run's reverse converter and report go
+  // first, so that they're never left beside a converter that they don't belong to.
   io.remove("{folder}/{backward.name()}")
+  io.remove("{folder}/{report_name}")
   save(folder, forward.name(), forward.encode())
+  save(folder, report_name, report.write(span, converter))
   if Reverse.of(converter) is not none { save(folder, backward.name(), backward.encode()) }
 }
 

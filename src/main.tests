@@ -105,3 +105,12 @@ test "editing a lossy converter's direction doesn't make a reverse converter" wi
       == stopped("this upgrade loses information, so it has no reverse")
   })
 }
+
+test "compile saves the reports that report prints" with scenarios {
+  with_tool(() => {
+    written = ["1-to-3.json", "1-to-3.txt", "3-to-1.json", "1-to-6.json", "1-to-6.txt"]
+    expect run_command("compile parcel 1:3 1:6 --out out")
+      == CommandResult { stdout: written.map(name => "wrote {name}\n").join("") }
+    expect read_file("out/1-to-6.txt") == run_command("report parcel 1:6").stdout
+  })
+}

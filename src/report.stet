@@ -1,0 +1,104 @@
+// The report on which of a version's information survives an upgrade, merges or disappears.
+import ./converter { Converter }
+import ./formula { Formula }
+import ./history { History }
+import ./recovery { Loss, Recovery, recover_field }
+import ./reverse { Reverse }
+
+data Deletion { field: Text, version: Text }
+
+// `converter` has to be the one that was compiled from `span`.
+pub fn write(span: History, converter: Converter) -> Text {
+  var out = "Version {span.oldest()} to version {span.newest()}\n\nOriginal fields\n"
+  destinations = destinations_by_origin(converter)
+  deletions = deletions_by_origin(span)
+  for name in converter.source.fields.keys().sorted() {
+    recovery = recover_field(converter, name)
+    out.add("  {name}: {fate(recovery)}\n")
+    if destinations.get(name) is some(fields) {
+      out.add("    goes to {fields.sorted().join(", ")}\n")
+    }
+
+    for loss in recovery.losses() {
+      if not is_total(loss) { out.add("    {describe_loss(name, loss)}\n") }
+    }
+
+    if deletions.get(name) is some(found) {
+      for deletion in found {
+        out.add("    {deletion.field} is deleted in version {deletion.version}\n")
+      }
+    }
+  }
+
+  out.add("\nDirect converter\n")
+  for name in converter.formulas.keys().sorted() {
+    out.add("  {describe_formula(name, converter)}\n")
+  }
+
+  verdict = if Reverse.of(converter) is none {
+    "not offered, since information is lost"
+  } else {
+    "offered, since nothing is lost"
+  }
+
+  out + "\nReverse converter: {verdict}\n"
+}
+
+fn fate(recovery: Recovery) -> Text {
+  match recovery {
+    :possible(_) => "survives"
+    :impossible(losses) if losses.any(is_total) => "disappears"
+    :impossible(losses) if losses.any(loss => loss.kind is :dropped) => "partly disappears"
+    :impossible(_) => "merges"
+  }
+}
+
+fn is_total(loss: Loss) -> Bool { loss.kind is :dropped and loss.cuts.is_empty() }
+
+fn describe_loss(name: Str, loss: Loss) -> Text {
+  part = Formula.field(name, loss.cuts).spelling()
+  match loss.kind {
+    :dropped => "loses the part ({part})"
+    :merged(values) => {
+      place: Text = if loss.cuts.is_empty() { "" } else { " in the part ({part})" }
+      "no longer told apart{place}: {values.map(value => value.spelling()).join(", ")}"
+    }
+  }
+}
+
+fn describe_formula(name: Str, converter: Converter) -> Text {
+  formula = converter.formulas[name]
+  remark = match formula {
+    :field(_, _) => ""
+    :constant(_) if converter.source.fields.has(name) =>
+      "  (new, and unrelated to the old field of this name)"
+    :constant(_) => "  (new)"
+  }
+
+  "{name} = {formula.spelling()}{remark}"
+}
+
+fn destinations_by_origin(converter: Converter) -> Map<Text, List<Text>> {
+  var destinations = Map<Text, List<Text>>()
+  for name, formula in converter.formulas {
+    if formula is :field(origin, _) { destinations.get_or_insert(origin, []).push(name) }
+  }
+
+  destinations
+}
+
+// A converter keeps no trace of what it discarded, so this follows the fields again.
+fn deletions_by_origin(span: History) -> Map<Text, List<Deletion>> {
+  var deletions = Map<Text, List<Deletion>>(), so_far = Converter.identity(span.schema)
+  for version in span.versions {
+    for change in version.changes {
+      if change is :delete(field) and so_far.formulas[field] is :field(origin, _) {
+        deletions.get_or_insert(origin, []).push(Deletion { field, version: version.name })
+      }
+
+      so_far.follow(change)
+    }
+  }
+
+  deletions
+}

@@ -1,0 +1,59 @@
+import ./converter { compile }
+import ./parser
+
+fn report_of(text: Str) -> Text {
+  history = parser.parse(text)
+  write(history, compile(history.schema, history.changes()))
+}
+
+test "each fate is reported, with its reason" {
+  history = """
+    version 1
+      field id text  field st codes 1, 2, 3  field by text  field loc text  field name text
+    version 2
+      rename by to operator
+      map st 1, 2 => "open"
+      split loc at "/" into country, depot
+      split name at " " into given, family
+      default family = ""
+    version 3
+      delete operator  delete depot
+      add by text  add fast codes true, false = false
+    """
+  expect report_of(history) == """
+    Version 1 to version 3
+
+    Original fields
+      by: disappears
+        operator is deleted in version 3
+      id: survives
+        goes to id
+      loc: partly disappears
+        goes to country
+        loses the part (loc | after "/")
+        depot is deleted in version 3
+      name: merges
+        goes to family, given
+        no longer told apart in the part (name | after " "): missing, ""
+      st: merges
+        goes to st
+        no longer told apart: 1, 2
+
+    Direct converter
+      by = missing  (new, and unrelated to the old field of this name)
+      country = loc | before "/"
+      family = name | after " " | map missing => ""
+      fast = false  (new)
+      given = name | before " "
+      id = id
+      st = st | map 1 => "open", 2 => "open"
+
+    Reverse converter: not offered, since information is lost
+
+    """
+}
+
+test "a field that's added and deleted between the two versions loses nothing" {
+  expect report_of(`version 1 field a text  version 2 add b text = ""  version 3 delete b`)
+    .ends_with("  a = a\n\nReverse converter: offered, since nothing is lost\n")
+}
