@@ -58,7 +58,7 @@ fn complain(message: Str) { io.print_error("upgrades: {system.unquoted_line(mess
 
 fn run(command: Command) {
   match command {
-    :compile(file, pairs, output) => emit(read_spans(file, pairs), output.out.path())
+    :compile(file, pairs, output) => emit(file, pairs, output.out.path())
     :report(file, pairs) => print_reports(read_spans(file, pairs))
     :convert(file, input) => convert_events(read_converter(file), input)
     :replay(file, pair, input) => replay_events(span_of(read_history(file), pair), input)
@@ -89,12 +89,14 @@ fn print_reports(spans: [History]) {
   io.write_stdout(reports.join("\n"))
 }
 
-fn emit(spans: [History], folder: Path) {
+fn emit(file: cli.File, pairs: [Text], folder: Path) {
+  spans = read_spans(file, pairs)
   io.make_folders(folder)
-  for span in spans { emit_pair(span, folder) }
+  _lock = io.lock("{folder}/")  // Two runs at once could otherwise mix their files for one pair.
+  for span in spans { emit_pair(span, file.path(), folder) }
 }
 
-fn emit_pair(span: History, folder: Path) {
+fn emit_pair(span: History, history_path: Path, folder: Path) {
   converter = compile(span.schema, span.changes())
   forward = ConverterFile {
     older: span.oldest(),
@@ -105,6 +107,11 @@ fn emit_pair(span: History, folder: Path) {
 
   backward = ConverterFile { ..forward, direction: :backward }
   report_name = "{span.oldest()}-to-{span.newest()}.txt"
+  for name in [forward.name(), backward.name(), report_name] {
+    if io.is_same_file(history_path, "{folder}/{name}") {
+      fail Failure { message: "writing {name} would replace the history" }
+    }
+  }
 
   // The history may have changed since an earlier run. That run's reverse converter and report go
   // first, so that they're never left beside a converter that they don't belong to.

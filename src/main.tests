@@ -1,5 +1,5 @@
 // These tests run the real main on a simulated machine.
-import server/scenarios { CommandResult, read_file, run_command, write_file }
+import server/scenarios { CommandResult, check_concurrent, read_file, run_command, write_file }
 
 const parcel_history: Str = embed "../examples/parcel.history"
 const v1_events: Str = embed "../examples/v1.jsonl"
@@ -112,5 +112,33 @@ test "compile saves the reports that report prints" with scenarios {
     expect run_command("compile parcel 1:3 1:6 --out out")
       == CommandResult { stdout: written.map(name => "wrote {name}\n").join("") }
     expect read_file("out/1-to-6.txt") == run_command("report parcel 1:6").stdout
+  })
+}
+
+test "a crash never leaves a reverse converter beside a lossy one" with scenarios {
+  with_tool(() => {
+    write_file("lossless", lossless)
+    write_file("lossy", lossy)
+    expect run_command("compile lossless 1:2 --out out").exit_code == 0
+    before = read_file("out/1-to-2.json")
+    simulate(() => { _ = run_command("compile lossy 1:2 --out out") })
+    expect read_file("out/1-to-2.json") == before or read_file("out/2-to-1.json") is none
+  })
+}
+
+test "two compiles into one folder act as if one ran after the other" with scenarios {
+  with_tool(() => {
+    write_file("lossless", lossless)
+    write_file("lossy", lossy)
+    check_concurrent("compile lossless 1:2 --out out", "compile lossy 1:2 --out out")
+  })
+}
+
+test "the history isn't overwritten by its own report" with scenarios {
+  with_tool(() => {
+    write_file("1-to-2.txt", lossless)
+    expect run_command("compile 1-to-2.txt 1:2 --out .")
+      == stopped("writing 1-to-2.txt would replace the history")
+    expect read_file("1-to-2.txt") == lossless
   })
 }
