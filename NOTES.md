@@ -13,3 +13,14 @@ SPEC.md is a short brief, so these were decided without the owner.
 3. I'm offered a reverse converter only when nothing was lost, and it gives me back my original event.
 4. If the report says that a field survives, its value can be told from the converted event.
 5. No event vanishes silently: each is either converted, or refused with its line number and a failing exit code.
+
+## Other rules
+- The order of keys and a group with no fields in it aren't information. Fields are written in the order of their whole names, and empty groups are left out, so a round trip gives back the same fields and not the same bytes.
+- `null` is a value, so a default doesn't replace it and a `text` field refuses it.
+- Numbers keep their spelling and are compared by it: `10`, `10.0` and `"10"` are three codes.
+- Blank lines of input are skipped. An event is refused if it repeats a key, has a dot in a field's key or has half a surrogate pair.
+- A history is refused if a change would overwrite a field or a group, maps a code that the field can't have, splits a field that isn't always text, or gives a default that the field can't hold or doesn't need.
+- A version's name is made of digits, small letters, dots and underscores. A pair names the older version first.
+- A required field with a single code carries no information, so it survives even its deletion.
+- The search for losses errs toward finding one. It doesn't notice that a mapping has used up a value of a `text` field before a split, or that one separator rules out a longer one. Such a pair may be denied a reverse converter that it could have had.
+- Compiling a pair again replaces its files, and removes its reverse converter if it now loses information. Other pairs' files are left alone.
