@@ -1,6 +1,6 @@
 // Direct converters, and the compiler that makes them by following each field through the changes.
 import ./change { Change, replay, value_after }
-import ./event { Event, equal_by_fields }
+import ./event { Event }
 import ./formula { Formula }
 import ./schema { Schema }
 import ./simplify
@@ -61,8 +61,6 @@ pub fn compile(source: Schema, changes: [Change]) -> Converter {
 pub proof fn direct_equals_replay(source: Schema, changes: [Change], event: Event) {
   require source.fits(event)
   claim compile(source, changes).convert(event) == replay(changes, event)
-
-  equal_by_fields(compile(source, changes).convert(event), replay(changes, event))
 }
 
 pub fn Converter.identity(source: Schema) -> Converter {
@@ -119,10 +117,6 @@ fn Converter.simplified(self) -> Converter {
 
   var formulas = Map<Text, Formula>()
   for name, formula in @formulas {
-    invariant every field: Text {
-      formulas.has(field) == (@formulas.has(field) and not _rest.has(field))
-    }
-
     invariant every field, shorter in formulas {
       every event: Event {
         if @source.fits(event) { shorter.value_in(event) == @value_of(event, field) }

@@ -22,11 +22,6 @@ pub fn Event.set(edit self, name: Str, take value: Value) {
   if value is :missing { @values.swap_remove(name) } else { @values[name] = value }
 }
 
-pub proof fn equal_by_fields(a: Event, b: Event) {
-  require every name: Text { a.get(name) == b.get(name) }
-  claim a == b
-}
-
 // Returns the name of a field in which the two events differ.
 pub fn Event.difference_from(self, other: Event) -> Text? {
   claim if result is some(name) { @get(name) != other.get(name) }

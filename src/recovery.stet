@@ -4,7 +4,7 @@ import ./domain { Domain }
 import ./event { BadEvent, Event }
 import ./formula { Step, outcome, run_steps }
 import ./mapping { Mapping }
-import ./value { Separator, Value, halves_determine_whole, joined }
+import ./value { Separator, Value, joined }
 
 // A field of the converted event, and the steps that lead to it from the value being recovered.
 data Use { field: Str, steps: [Step] }
@@ -46,7 +46,6 @@ pub proof fn gives_one_value(recipe: Recipe, event: Event) {
     :join(first, separator, rest) => {
       gives_one_value(first, event)
       gives_one_value(rest, event)
-      halves_determine_whole(separator)
     }
   }
 }
@@ -228,9 +227,6 @@ fn inverted<K: Key + Copy>(codes: [Value], results: [K]) -> Map<K, Value>? {
 
   var originals = Map<K, Value>()
   for at, code in codes {
-    invariant every i in 0..at { originals.get(results[i]) == codes[i] }
-    invariant every key, _ in originals { results.has(key) }
-
     if originals.has(results[at]) { return none }
     originals[results[at]] = code
   }

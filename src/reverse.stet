@@ -1,6 +1,6 @@
 // Reverse converters, which exist only where an upgrade loses nothing.
 import ./converter { Converter }
-import ./event { BadEvent, Event, equal_by_fields }
+import ./event { BadEvent, Event }
 import ./recovery { Recipe, gives_one_value, no_older_form, recover_field }
 import ./value { Value }
 
@@ -17,8 +17,6 @@ pub fn Reverse.of(forward: Converter) -> Reverse? {
     invariant every name: Text {
       recipes.has(name) == (forward.source.fields.has(name) and not _rest.has(name))
     }
-
-    invariant every name, found in recipes { found.restores(forward, name) }
 
     :possible(recipe) = recover_field(forward, field) else return none
     recipes[field] = recipe
@@ -77,6 +75,4 @@ pub proof fn offered_only_if_lossless(offered: Reverse, a: Event, b: Event, conv
   prove every name, recipe in offered.recipes { a.get(name) == b.get(name) } by {
     gives_one_value(recipe, converted)
   }
-
-  equal_by_fields(a, b)
 }

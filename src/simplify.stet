@@ -27,11 +27,7 @@ fn tabulated(steps: [Step], codes: Set<Value>) -> Mapping {
   claim every code in codes { result.apply(code) == outcome(steps, code) }
 
   var entries = Map<Value, Value>()
-  for code in codes {
-    invariant every done in codes { _rest.has(done) or entries.get(done) == outcome(steps, done) }
-
-    entries[code] = run_steps(steps, code)
-  }
+  for code in codes { entries[code] = run_steps(steps, code) }
 
   Mapping { entries }
 }

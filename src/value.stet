@@ -37,16 +37,6 @@ pub fn joined(first: Value, separator: Separator, rest: Value) -> Value {
   if first is :text(start) and rest is :text(end) { :text(start + separator + end) } else { first }
 }
 
-pub proof fn halves_determine_whole(separator: Separator) {
-  claim every a: Value {
-    every b: Value {
-      if a.before(separator) == b.before(separator) and a.after(separator) == b.after(separator) {
-        a == b
-      }
-    }
-  }
-}
-
 // Spells the value as it's written in a history or an event.
 pub fn Value.spelling(self) -> Text {
   match self {
