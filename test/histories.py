@@ -2,12 +2,15 @@
 import random
 from dataclasses import replace
 
-from language import MISSING, Add, Default, Delete, Field, Map, Mistake, Move, Rename, Split
-from language import copied, leaves, nested
+from language import MISSING, Field, Mistake, Raw, copied, leaves, nested, spell
+from language import Add, Allow, Default, Delete, Map, Move, Rename, Split
 
 KEYS = ["a", "b", "c", "é", "g", "g-1", "gh", "h", "k"]  # Some start as a group's name does.
 GROUPS = ["", "g.", "g.h.", "k."]
 WORDS = ["", "x", "y", "/", "--", "-", "é", '"', "\n"]
+TEXT_CODES = WORDS + ["10", "x/y", "x/", "y/y--x", "x/y/x/y", "x---éy"]
+CODES = TEXT_CODES + [Raw(source) for source in ["10", "10.0", "-1E2", "true", "null"]]
+VALUES = CODES + [Raw(source) for source in ["{}", '{"b":1,"a":{"x.y":null}}', '[1.50,"/"]']]
 SEPARATORS = ["/", "--", "é"]
 MAX_FIELDS = 24
 MAX_DEPTH = 5
@@ -22,12 +25,14 @@ class History:
         first = {name: self.maybe_optional(self.field()) for name in names}
         self.fields = [nested(first)]
         self.statements = [[]]
+        self.mistakes = []  # Each is a count of the history's lines, and a line that can't follow.
         self.lines = ["version 0"] + [
             f"field {name} {'optional ' if field.holds(MISSING) else ''}{field}"
             for name, field in first.items()
         ]
 
-        draws = [self.move, self.rename, self.split, self.shuffle, self.add]
+        # Most splits are mistakes, so they're drawn more often.
+        draws = [self.move, self.rename, self.shuffle, self.add, self.allow] + [self.split] * 4
         if not is_lossless:
             draws += [self.merge, self.default, self.delete, self.recreate]
         while len(self.fields) <= versions:
@@ -39,6 +44,7 @@ class History:
             for statement in statements:
                 statement.declare(fields)
         except Mistake:
+            self.mistakes.append((len(self.lines), " ".join(map(str, statements))))
             return
 
         names = leaves(fields)
@@ -62,10 +68,23 @@ class History:
         return "".join(self.random.choices(WORDS, k=self.random.choice([1, 1, 3, 8, 20])))
 
     def value(self, field):
-        return MISSING if field.holds(MISSING) and self.random.random() < 0.2 else self.text()
+        if field.kind == "codes" or (field.listed and self.random.random() < 0.3):
+            return self.random.choice(sorted(field.listed, key=spell))
+        if field.kind == "any" and self.random.random() < 0.7:
+            return self.random.choice(VALUES)
+        return self.text()
+
+    def codes(self, field):
+        """Draws up to three of a field's codes, or now and then some that it may not have."""
+        held = sorted(set(filter(field.holds, CODES)) | (field.listed - {MISSING}), key=spell)
+        choices = held if held and self.random.random() < 0.9 else CODES
+        return self.random.sample(choices, min(3, len(choices)))
 
     def field(self):
-        return Field("text", frozenset())
+        kind = self.random.choice(["text", "text", "codes", "codes", "any"])
+        count = self.random.randint(1, 5) if kind == "codes" else 0
+        codes = self.random.sample(self.random.choice([TEXT_CODES, CODES]), count)
+        return Field(kind, frozenset(codes))
 
     def maybe_optional(self, field):
         return self.random.choice([field, replace(field, listed=field.listed | {MISSING})])
@@ -96,21 +115,26 @@ class History:
         return [Split(name, self.random.choice(SEPARATORS), parts)]
 
     def shuffle(self):
-        name, _ = self.some_field()
-        old = self.random.sample(WORDS, 3)
+        name, field = self.some_field()
+        old = self.codes(field)
         return [Map(name, dict(zip(old, self.random.sample(old, len(old)))))]
 
     def merge(self):
-        name, _ = self.some_field()
-        return [Map(name, {old: self.random.choice(WORDS) for old in self.random.sample(WORDS, 3)})]
+        name, field = self.some_field()
+        new = self.random.choice([CODES, self.codes(field)])
+        return [Map(name, {old: self.random.choice(new) for old in self.codes(field)})]
 
     def add(self):
         field = self.field()
-        return [Add(self.some_name(), field, self.random.choice([MISSING, self.value(field)]))]
+        return [Add(self.some_name(), field, self.random.choice([MISSING, self.codes(field)[0]]))]
+
+    def allow(self):
+        name, _ = self.some_field()
+        return [Allow(name, self.random.sample(CODES, 2))]
 
     def default(self):
-        name, _ = self.some_field()
-        return [Default(name, self.text())]
+        name, field = self.some_field()
+        return [Default(name, self.codes(field)[0])]
 
     def delete(self):
         return [Delete(self.some_field_or_group())]

@@ -189,6 +189,22 @@ class Add:
 
 
 @dataclass
+class Allow:
+    name: str
+    codes: list
+
+    def __str__(self):
+        return f"allow {self.name} {spell_all(self.codes)}"
+
+    def declare(self, fields):
+        field = take_field(fields, self.name)
+        put(fields, self.name, replace(field, listed=field.listed.union(self.codes)))
+
+    def upgrade(self, event):
+        pass
+
+
+@dataclass
 class Map:
     name: str
     codes: dict

@@ -5,16 +5,25 @@ The model is in language.py, and histories.py draws what it's tried on.
 """
 import os
 import subprocess
+from pathlib import Path
 
 from histories import History
 from language import spell
 
 
-def run(*arguments, lines=()):
+def attempt(*arguments, lines=()):
     command = [os.environ["PROGRAM"], *arguments]
-    done = subprocess.run(command, input="\n".join(lines), capture_output=True, encoding="utf-8")
+    return subprocess.run(command, input="\n".join(lines), capture_output=True, encoding="utf-8")
+
+
+def run(*arguments, lines=()):
+    done = attempt(*arguments, lines=lines)
     assert done.returncode == 0, (arguments, done.stderr)
     return done.stdout.splitlines()
+
+
+def save(name, lines):
+    Path(name).write_text("\n".join(lines), encoding="utf-8")
 
 
 def check_pair(history, old, new, event_count, is_lossless):
@@ -30,12 +39,22 @@ def check_pair(history, old, new, event_count, is_lossless):
         assert run("convert", reverse, lines=upgraded) == originals
 
 
+def check_mistakes(history):
+    for count, mistake in history.mistakes[-8:]:
+        save("mistaken", history.lines[:count] + [f"version next {mistake}"])
+        done = attempt("report", "mistaken", "0:1")
+        assert done.returncode == 2, mistake
+        assert done.stderr.startswith(f"upgrades: mistaken:{count + 1}:"), (mistake, done.stderr)
+
+
 def check(seed, versions, event_count, is_lossless):
     print(f"seed {seed}, with {versions} versions", flush=True)
     history = History(seed, versions, is_lossless)
-    with open("history", "w", encoding="utf-8") as file:
-        file.write("\n".join(history.lines))
-    check_pair(history, 0, versions, event_count, is_lossless)
+    save("history", history.lines)
+    middle, later = sorted(history.random.sample(range(versions + 1), 2))
+    for old, new in sorted({(0, versions), (middle, later), (max(versions - 4, 0), versions)}):
+        check_pair(history, old, new, event_count, is_lossless)
+    check_mistakes(history)
 
 
 for seed in range(120):
