@@ -50,6 +50,84 @@ test "bad events are reported by line, and the rest are still converted" with sc
   })
 }
 
+const recoded = "version 1 field st codes 1, 2  version 2 map st 1 => 3  allow st 4"
+
+// What a line of input becomes in each direction of that history, or "" if nothing is written.
+table Line   | source: Str        | upgraded: Str | restored: Str {
+  old_code   | `{"st":1}`         | `{"st":3}`    | ""
+  kept_code  | `{"st":2}`         | `{"st":2}`    | `{"st":2}`
+  new_code   | `{"st":3}`         | ""            | `{"st":1}`
+  later_code | `{"st":4}`         | ""            | ""
+  no_code    | `{}`               | ""            | ""
+  extra      | `{"st":2,"x":1}`   | ""            | ""
+  repeated   | `{"st":2,"st":2}`  | ""            | ""
+  two_events | `{"st":2}{"st":2}` | ""            | ""
+  cut_short  | `{"st":2`          | ""            | ""
+  empty      | ""                 | ""            | ""
+  spaces     | " \t\r"            | ""            | ""
+}
+
+table Route | command: Str {
+  forward   | "convert out/1-to-2.json"
+  backward  | "convert out/2-to-1.json"
+  replay    | "replay recoded 1:2"
+}
+
+fn check_lines(route: Route, lines: [Line]) {
+  var stdout = "", complaints = List<Text>()
+  for index, line in lines {
+    written = if route is :backward { line.restored } else { line.upgraded }
+    if not written.is_empty() {
+      stdout.add("{written}\n")
+    } else if line is not :empty | :spaces {
+      complaints.push("upgrades: line {index + 1}: ")
+    }
+  }
+
+  refused = complaints.size
+  if refused > 0 { complaints.push("upgrades: refused {refused} event") }
+
+  ran = run_command(route.command, input: lines.map(line => line.source).join("\n"))
+  expect ran.stdout == stdout
+  expect ran.exit_code == if refused > 0 { 1 } else { 0 }
+  expect ran.stderr.lines().size == complaints.size
+  for at, complaint in ran.stderr.lines() { expect complaint.starts_with(complaints[at]) }
+}
+
+test "in any mix of lines, each event is converted or else refused by its number" (
+  lines: List<Line>,
+) with scenarios {
+  with_tool(() => {
+    write_file("recoded", recoded)
+    expect run_command("compile recoded 1:2 --out out").exit_code == 0
+    for route in Route.all { check_lines(route, lines) }
+  })
+}
+
+test "a line that isn't UTF-8 is refused, and doesn't end the run" with scenarios {
+  with_tool(() => {
+    write_file("events", concat([
+      `{"id":"`,
+      [0xff],
+      `","ts":"","loc":"","st":10}`,
+      "\n",
+      v1_events,
+    ]))
+    expect run_command("compile parcel 1:6 --out out").exit_code == 0
+    ran = run_command("convert out/1-to-6.json events")
+    expect ran.exit_code == 1 and ran.stdout == v6_events
+    expect ran.stderr.starts_with("upgrades: line 1: ")
+  })
+}
+
+test "input that can't be read doesn't pass for having no events" with scenarios {
+  with_tool(() => {
+    expect run_command("compile parcel 1:3 --out out").exit_code == 0
+    ran = run_command("convert out/{each("1-to-3", "3-to-1")}.json out")
+    expect ran.exit_code == 2 and ran.stderr.contains("folder")
+  })
+}
+
 test "a bad history, pair or file stops the run" with scenarios {
   with_tool(() => {
     expect run_command("replay v1 1:6") == stopped("v1:1:1: expected `version`")

@@ -2,7 +2,7 @@
 import random
 from dataclasses import replace
 
-from language import MISSING, Field, Mistake, Raw, copied, leaves, nested, spell
+from language import MISSING, Field, Mistake, Raw, copied, fits, leaves, nested, spell
 from language import Add, Allow, Default, Delete, Map, Move, Rename, Split
 
 KEYS = ["a", "b", "c", "é", "g", "g-1", "gh", "h", "k"]  # Some start as a group's name does.
@@ -63,6 +63,21 @@ class History:
     def event(self, version):
         fields = leaves(self.fields[version])
         return nested({name: self.value(field) for name, field in fields.items()})
+
+    def bad_line(self, version):
+        """Spoils one of the version's events in a way that has to be refused."""
+        fields, event = self.fields[version], self.event(version)
+        line, name = spell(event), self.random.choice(list(leaves(fields)))
+        key = spell(name.split(".")[0])
+        misfits = [
+            nested({**leaves(event), name: MISSING}),
+            nested({**leaves(event), name: self.random.choice(VALUES)}),
+            {**event, "extra": Raw("null")},
+            leaves(event),
+        ]
+        broken = [line[:-1], line + line, f"[{line}]", f'{{{key}:"x",{key}:"x"}}', "\0"]
+        misfit_lines = [spell(misfit) for misfit in misfits if not fits(misfit, fields)]
+        return self.random.choice(misfit_lines + [self.random.choice(broken)])
 
     def text(self):
         return "".join(self.random.choices(WORDS, k=self.random.choice([1, 1, 3, 8, 20])))

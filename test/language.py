@@ -98,6 +98,36 @@ def nested(flat):
     return tree
 
 
+def fits(node, fields):
+    if isinstance(fields, Field):
+        return fields.holds(node)
+    group = {} if node is MISSING else node
+    return (
+        isinstance(group, dict)
+        and group.keys() <= fields.keys()
+        and all(fits(group.get(key), below) for key, below in fields.items())
+    )
+
+
+def read(line, fields):
+    """Reads an event that has no spaces between its tokens, and keeps each value's spelling."""
+    token_at = json.JSONDecoder().raw_decode
+
+    def node_at(at, layout):
+        if isinstance(layout, Field):
+            value, end = token_at(line, at)
+            return value if isinstance(value, str) else Raw(line[at:end]), end
+        if line.startswith("{}", at):
+            return {}, at + 2
+        group = {}
+        while line[at] != "}":
+            key, at = token_at(line, at + 1)
+            group[key], at = node_at(at + 1, layout[key])
+        return group, at + 1
+
+    return node_at(0, fields)[0]
+
+
 def take_field(fields, name):
     field = take(fields, name)
     require(isinstance(field, Field))

@@ -4,45 +4,82 @@
 The model is in language.py, and histories.py draws what it's tried on.
 """
 import os
+import re
 import subprocess
+from itertools import product
 from pathlib import Path
 
 from histories import History
-from language import spell
+from language import fits, read, spell
 
-
-def attempt(*arguments, lines=()):
-    command = [os.environ["PROGRAM"], *arguments]
-    return subprocess.run(command, input="\n".join(lines), capture_output=True, encoding="utf-8")
+REFUSED = "refused"
+SKIPPED = "skipped"
 
 
 def run(*arguments, lines=()):
-    done = attempt(*arguments, lines=lines)
-    assert done.returncode == 0, (arguments, done.stderr)
-    return done.stdout.splitlines()
+    command = [os.environ["PROGRAM"], *arguments]
+    return subprocess.run(command, input="\n".join(lines), capture_output=True, encoding="utf-8")
 
 
 def save(name, lines):
     Path(name).write_text("\n".join(lines), encoding="utf-8")
 
 
+def outcomes(command, lines):
+    """Returns what became of each line, and checks that the run accounts for them all."""
+    done = run(*command, lines=lines)
+    errors = done.stderr.splitlines()
+    refused = [int(re.fullmatch(r"upgrades: line (\d+): .+", error)[1]) for error in errors[:-1]]
+    total = f"upgrades: refused {len(refused)} event{'' if len(refused) == 1 else 's'}"
+    assert (done.returncode, errors[-1:]) == ((1, [total]) if refused else (0, [])), done.stderr
+
+    numbers = [number for number, line in enumerate(lines, 1) if line.strip()]
+    assert refused == sorted(set(refused).intersection(numbers))
+    found = dict.fromkeys(refused, REFUSED)
+    converted = [number for number in numbers if number not in found]
+    found.update(zip(converted, done.stdout.splitlines(), strict=True))
+    return [found.get(number, SKIPPED) for number in range(1, len(lines) + 1)]
+
+
+def check_mix(history, version, commands, good):
+    """Sends the good lines alone, and then among bad and blank ones. Each has its outcome."""
+    bad = [(history.bad_line(version), REFUSED) for _ in range(history.random.choice([1, 30]))]
+    mix = good + bad + [("", SKIPPED), (" \t\r", SKIPPED)]
+    history.random.shuffle(mix)
+    for command, cases in product(commands, [good, mix]):
+        for (line, expected), found in zip(cases, outcomes(command, [line for line, _ in cases])):
+            assert found == expected, (command, line, expected, found)
+
+
+def check_newer_events(history, old, new, command):
+    """An event from a newer scanner may be refused, but it never goes back as something else."""
+    lines = [spell(history.event(new)) for _ in range(20)]
+    for line, found in zip(lines, outcomes(command, lines)):
+        if found != REFUSED:
+            restored = read(found, history.fields[old])
+            assert fits(restored, history.fields[old]), line
+            assert spell(history.upgraded(restored, old, new)) == line
+
+
 def check_pair(history, old, new, event_count, is_lossless):
-    run("compile", "history", f"{old}:{new}", "--out", "out")
+    compiled = run("compile", "history", f"{old}:{new}", "--out", "out")
+    assert compiled.returncode == 0, compiled.stderr
     events = [history.event(old) for _ in range(event_count)]
-    originals = [spell(event) for event in events]
-    upgraded = [spell(history.upgraded(event, old, new)) for event in events]
-    assert run("convert", f"out/{old}-to-{new}.json", lines=originals) == upgraded
-    assert run("replay", "history", f"{old}:{new}", lines=originals) == upgraded
+    upgrades = [(spell(event), spell(history.upgraded(event, old, new))) for event in events]
+    forward = [("convert", f"out/{old}-to-{new}.json"), ("replay", "history", f"{old}:{new}")]
+    check_mix(history, old, forward, upgrades)
 
     reverse = f"out/{new}-to-{old}.json"
     if is_lossless or os.path.exists(reverse):
-        assert run("convert", reverse, lines=upgraded) == originals
+        backward = ("convert", reverse)
+        check_mix(history, new, [backward], [(after, before) for before, after in upgrades])
+        check_newer_events(history, old, new, backward)
 
 
 def check_mistakes(history):
     for count, mistake in history.mistakes[-8:]:
         save("mistaken", history.lines[:count] + [f"version next {mistake}"])
-        done = attempt("report", "mistaken", "0:1")
+        done = run("report", "mistaken", "0:1")
         assert done.returncode == 2, mistake
         assert done.stderr.startswith(f"upgrades: mistaken:{count + 1}:"), (mistake, done.stderr)
 

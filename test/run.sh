@@ -16,3 +16,22 @@ code=0
 "$PROGRAM" replay history 1:2 v2 2> errors || code=$?
 [ "$code" = 1 ]
 grep -q 'line 1: this version has no field "country"' errors
+
+# Lines are still counted, and none is lost, when the input takes many reads.
+"$PROGRAM" compile history 1:2 --out out > /dev/null
+many() { yes "$(cat "$1")" | head -n 100000; }
+check_long_input() {
+  code=0
+  { many "$2"; cat "$3"; many "$2"; } | "$PROGRAM" convert "$1" > converted 2> errors || code=$?
+  [ "$code" = 1 ]
+  grep -q 'line 100001: ' errors
+  { many "$3"; many "$3"; } | cmp - converted
+}
+check_long_input out/1-to-2.json v1 v2
+check_long_input out/2-to-1.json v2 v1
+
+# An event that can't be written fails the run.
+if [ -c /dev/full ] && "$PROGRAM" convert out/1-to-2.json v1 > /dev/full 2> errors; then
+  echo "output was lost without a failing exit code"
+  exit 1
+fi
