@@ -23,9 +23,19 @@ pub fn Domain.has(self, value: Value) -> Bool { @listed.has(value) or @open.has(
 
 pub fn Domain.is_finite(self) -> Bool { @open is :nothing }
 
+pub fn Domain.optional(take self) -> Domain {
+  @listed.add(:missing)
+  self
+}
+
 pub fn Domain.mapped(self, mapping: Mapping) -> Domain {
   claim every value: Value {
     if @has(value) { result.has(mapping.apply(value)) }
+  }
+
+  claim result.open == @open
+  claim every code in result.listed {
+    any value: Value { @has(value) and mapping.apply(value) == code }
   }
 
   var listed = Set<Value>()
@@ -52,6 +62,10 @@ pub fn Domain.before(self, separator: Separator) -> Domain {
     if @has(value) { result.has(value.before(separator)) }
   }
 
+  claim every code in result.listed {
+    any value: Value { @has(value) and value.before(separator) == code }
+  }
+
   var listed = Set<Value>()
   for value in @listed { listed.add(value.before(separator)) }
   open: Open = if @open is :texts(without) {
@@ -68,9 +82,32 @@ pub fn Domain.after(self, separator: Separator) -> Domain {
     if @has(value) { result.has(value.after(separator)) }
   }
 
+  claim every code in result.listed {
+    any value: Value { @has(value) and value.after(separator) == code }
+  }
+
+  prove @is_finite() or (@has(:text("")) and Value.text("").after(separator) is :missing)
+
   var listed = Set<Value>()
   for value in @listed { listed.add(value.after(separator)) }
   if not @is_finite() { listed.add(:missing) }
   never_splits = @open is :texts(without) and without.has(separator)
   Domain { listed, open: if never_splits { :nothing } else { copy @open } }
+}
+
+// Returns the domains of the two fields that a split makes. Both keep the whole field's type: once
+// it's a field of its own, scanners may put the separator in the first half too.
+pub fn Domain.split(self, separator: Separator) -> (Domain, Domain) {
+  claim result.0.open == @open and result.1.open == @open
+  claim every part: Value {
+    result.0.has(part)
+      == (@open.has(part) or any whole: Value { @has(whole) and whole.before(separator) == part })
+  }
+
+  claim every part: Value {
+    result.1.has(part)
+      == (@open.has(part) or any whole: Value { @has(whole) and whole.after(separator) == part })
+  }
+
+  (Domain { ..@before(separator), open: @open }, Domain { ..@after(separator), open: @open })
 }

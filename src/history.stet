@@ -23,11 +23,8 @@ pub fn History.between(self, from: Str, to: Str) -> History {
     fail BadPair { message: "version {from} isn't older than version {to}" }
   }
 
-  var schema = @schema
-  for version in @versions[..start + 1] {
-    for change in version.changes {
-      schema.apply(change) catch _ { panic("each change was checked when it was read") }
-    }
+  schema = @schema.after(@versions[..start + 1].flat_map(version => version.changes)) catch _ {
+    panic("each change was checked when it was read")
   }
 
   History { schema, versions: [Version { name: from }] + @versions[start + 1..end + 1] }

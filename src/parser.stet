@@ -70,20 +70,18 @@ fn Parser.field(edit self) {
   tokens.keyword(edit @input, "field")
   name = tokens.name(edit @input)
   is_optional = tokens.accept(edit @input, "optional")
-  @schema.insert(name, @domain(is_optional))
+  domain = @domain()
+  @schema.insert(name, if is_optional { domain.optional() } else { domain })
 }
 
-fn Parser.domain(edit self, is_optional: Bool) -> Domain {
+fn Parser.domain(edit self) -> Domain {
   at = tokens.start(edit @input)
-  var domain = match tokens.word(edit @input) {
+  match tokens.word(edit @input) {
     "text" => Domain { open: :texts([]) }
     "any" => Domain { open: :anything }
     "codes" => Domain { listed: Set.of(tokens.literals(edit @input)) }
     else => fail @input.error_at(at, "expected `text`, `codes` or `any`")
   }
-
-  if is_optional { domain.listed.add(:missing) }
-  domain
 }
 
 fn Parser.statement(edit self) {
@@ -107,10 +105,9 @@ fn Parser.push(edit self, take change: Change) {
   @changes.push(change)
 }
 
-// Older events don't have the new field, so it's optional until it has a default.
 fn Parser.add(edit self) {
   name = tokens.name(edit @input)
-  @push(:add(name, @domain(is_optional: true)))
+  @push(:add(name, @domain()))
   if @input.skip_to_token() == '=' { @default(name) }
 }
 

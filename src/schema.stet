@@ -1,9 +1,10 @@
 // The format of one version: which fields its events have, and which changes make sense for it.
-import ./change { Change }
+import ./change { Change, value_after }
 import ./domain { Domain }
 import ./event { BadEvent, Event }
 import ./mapping { Mapping }
 import ./names
+import ./value { Value }
 
 pub data Schema { fields: Map<Text, Domain> = Map() }
 
@@ -37,9 +38,111 @@ fn Schema.misfit(self, event: Event) -> Text? {
   none
 }
 
-pub fn Schema.apply(edit self, change: Change) {
+// Says whether an event may have this value under this name.
+pub spec fn Schema.allows(self, name: Text, value: Value) -> Bool {
+  if @fields.get(name) is some(domain) { domain.has(value) } else { value is :missing }
+}
+
+// Says whether it may because the field is declared as `text` or `any`.
+pub spec fn Schema.is_open_to(self, name: Text, value: Value) -> Bool {
+  @fields.get(name) is some(domain) and domain.open.has(value)
+}
+
+// A field stays `text` or `any` wherever it goes, and so do the parts that it's split into.
+spec fn Schema.is_open_after(self, change: Change, name: Text, value: Value) -> Bool {
   match change {
-    :add(name, domain) => @insert(name, domain)
+    :add(field, domain) if name == field => domain.open.has(value)
+    :move(from, to) if name == to => @is_open_to(from, value)
+    :split(from, _, first, rest) if name == first or name == rest => @is_open_to(from, value)
+    :delete(from) | :move(from, _) | :split(from, _, _, _) if name == from => false
+    else => @is_open_to(name, value)
+  }
+}
+
+// After a change, a field allows the values of its type, the codes that have been declared for it,
+// and whatever an older value turns into.
+spec fn Schema.allows_after(self, change: Change, name: Text, value: Value) -> Bool {
+  match change {
+    :add(field, domain) if name == field => value is :missing or domain.has(value)
+    :allow(field, codes) if name == field => codes.has(value) or @allows(name, value)
+    :move(from, to) if name == to => @allows(from, value)
+    :recode(field, mapping) if name == field => @is_open_to(name, value)
+      or any code: Value { @allows(name, code) and mapping.apply(code) == value }
+    :split(from, separator, _, rest) if name == rest => @is_open_to(from, value)
+      or any whole: Value { @allows(from, whole) and whole.after(separator) == value }
+    :split(from, separator, first, _) if name == first => @is_open_to(from, value)
+      or any whole: Value { @allows(from, whole) and whole.before(separator) == value }
+    :delete(from) | :move(from, _) | :split(from, _, _, _) if name == from => value is :missing
+    else => @allows(name, value)
+  }
+}
+
+pub spec fn Schema.is_next(self, previous: Schema, change: Change) -> Bool {
+  every name: Text {
+    every value: Value {
+      @allows(name, value) == previous.allows_after(change, name, value)
+        and @is_open_to(name, value) == previous.is_open_after(change, name, value)
+    }
+  }
+}
+
+// Says whether this is exactly the format that the changes make from `first`.
+pub spec fn Schema.follows(self, first: Schema, changes: [Change]) -> Bool {
+  last = changes.last() else return identical(self, first)
+  any previous: Schema {
+    previous.follows(first, changes[..changes.size - 1]) and @is_next(previous, last)
+  }
+}
+
+// An upgraded event always fits the newer version, so a pair that starts there accepts it.
+pub proof fn upgraded_event_fits(
+  older: Schema,
+  changes: [Change],
+  newer: Schema,
+  original: Event,
+  upgraded: Event,
+) {
+  require newer.follows(older, changes), older.fits(original)
+  require every name: Text { upgraded.get(name) == value_after(changes, original, name) }
+  claim newer.fits(upgraded)
+
+  upgraded_values_are_allowed(older, changes, original)
+  prove every name: Text { newer.allows(name, upgraded.get(name)) }
+}
+
+proof fn upgraded_values_are_allowed(older: Schema, changes: [Change], event: Event) {
+  require older.fits(event)
+  claim every newer: Schema {
+    if newer.follows(older, changes) {
+      every name: Text { newer.allows(name, value_after(changes, event, name)) }
+    }
+  }
+
+  if changes.size > 0 {
+    upgraded_values_are_allowed(older, changes[..changes.size - 1], event)
+  }
+}
+
+// Returns the format that the changes lead to.
+pub fn Schema.after(self, changes: [Change]) -> Schema {
+  claim if succeeds { result.follows(self, changes) }
+
+  var schema = self
+  for at, change in changes {
+    invariant schema.follows(self, changes[..at])
+
+    schema.apply(change)
+  }
+
+  schema
+}
+
+pub fn Schema.apply(edit self, change: Change) {
+  claim if succeeds { @is_next(old self, change) } by { cases change }
+
+  match change {
+    // Older events don't have the new field, so it's optional until it has a default.
+    :add(name, domain) => @insert(name, domain.optional())
     :allow(name, codes) => @domain(name).listed.add_all(codes)
     :delete(name) => _ = @remove(name)
     :move(from, to) => @insert(to, @remove(from))
@@ -54,9 +157,9 @@ pub fn Schema.apply(edit self, change: Change) {
         fail BadChange { message: "{from} can't be split, since it isn't always text" }
       }
 
-      // Once it's a field of its own, scanners may put the separator in the first half too.
-      @insert(first, Domain { ..whole.before(separator), open: whole.open })
-      @insert(rest, whole.after(separator))
+      (front, back) = whole.split(separator)
+      @insert(first, front)
+      @insert(rest, back)
     }
   }
 }
