@@ -87,3 +87,15 @@ pub proof fn deleted_value_is_forgotten(
     deleted_value_is_forgotten(changes[..changes.size - 1], at, deleted, a, b)
   }
 }
+
+// Upgrading in two legs, by way of the event `middle`, is the same as upgrading in one.
+pub proof fn upgrades_chain(first: [Change], second: [Change], original: Event, middle: Event) {
+  require every name: Text { middle.get(name) == value_after(first, original, name) }
+  claim every name: Text {
+    value_after(second, middle, name) == value_after(first + second, original, name)
+  }
+
+  if second.size > 0 {
+    upgrades_chain(first, second[..second.size - 1], original, middle)
+  }
+}

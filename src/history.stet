@@ -15,8 +15,44 @@ pub fn History.newest(self) -> Str { @versions[@versions.size - 1].name }
 
 pub fn History.changes(self) -> List<Change> { @versions.flat_map(version => version.changes) }
 
+spec fn History.has(self, name: Str) -> Bool {
+  any version in @versions { version.name == name }
+}
+
+spec fn History.is_at(self, name: Str, at: Int) -> Bool {
+  0 <= at < @versions.size
+    and @versions[at].name == name
+    and every earlier in 0..at { @versions[earlier].name != name }
+}
+
+spec fn changes_in(versions: [Version]) -> [Change] {
+  versions.flat_map(version => version.changes)
+}
+
 // Returns the part of the history that leads from one version to another.
 pub fn History.between(self, from: Str, to: Str) -> History {
+  claim if succeeds {
+    @has(from) and @has(to) and result.oldest() == from and result.newest() == to
+  }
+
+  claim every start: Int {
+    every end: Int {
+      if @is_at(from, start) and @is_at(to, end) { succeeds == (start < end) }
+    }
+  }
+
+  // The pair starts from the older version's format. Its changes take up where that version's
+  // leave off, and stop at the newer one, so none is skipped or made twice.
+  claim every start: Int {
+    every end: Int {
+      if succeeds and @is_at(from, start) and @is_at(to, end) {
+        made = changes_in(@versions[..start + 1])
+        result.schema.follows(@schema, made)
+          and identical(made + result.changes(), changes_in(@versions[..end + 1]))
+      }
+    }
+  }
+
   start = @position(from)
   end = @position(to)
   if start >= end {
