@@ -2,6 +2,7 @@
 import scan { Scanner }
 import ./change { Change }
 import ./domain { Domain }
+import ./expand
 import ./history { History, Version }
 import ./mapping { Mapping }
 import ./names
@@ -105,6 +106,10 @@ fn Parser.push(edit self, take change: Change) {
   @changes.push(change)
 }
 
+fn Parser.push_all(edit self, take changes: List<Change>) {
+  for change in take changes { @push(change) }
+}
+
 fn Parser.add(edit self) {
   name = tokens.name(edit @input)
   @push(:add(name, @domain()))
@@ -124,9 +129,7 @@ fn Parser.default(edit self, name: Str) {
 
 fn Parser.delete(edit self) {
   name = tokens.name(edit @input)
-  members = @schema.fields_inside(name)
-  if members.is_empty() { return @push(:delete(name)) }
-  for member in members { @push(:delete(member)) }
+  @push_all(expand.delete(@schema, name))
 }
 
 fn Parser.map(edit self) {
@@ -151,7 +154,8 @@ fn Parser.map(edit self) {
 fn Parser.move(edit self) {
   from = tokens.name(edit @input)
   tokens.keyword(edit @input, "to")
-  @move_field_or_group(from, tokens.name(edit @input))
+  to = tokens.name(edit @input)
+  @push_all(expand.move(@schema, from, to))
 }
 
 fn Parser.rename(edit self) {
@@ -162,18 +166,7 @@ fn Parser.rename(edit self) {
     fail BadChange { message: "a rename stays in its group, so the new name has no dots" }
   }
 
-  @move_field_or_group(from, names.renamed(from, last_part))
-}
-
-fn Parser.move_field_or_group(edit self, from: Str, to: Str) {
-  members = @schema.fields_inside(from)
-  if members.is_empty() { return @push(:move(from, to)) }
-  if names.is_inside(to, from) {
-    fail BadChange { message: "the group {from} can't move into itself" }
-  }
-
-  @schema.check_free(to)
-  for member in members { @push(:move(member, to + member[from.size..])) }
+  @push_all(expand.move(@schema, from, names.renamed(from, last_part)))
 }
 
 // A split into more than two fields becomes a series of splits, each of which cuts one field off

@@ -171,11 +171,13 @@ pub fn Schema.insert(edit self, name: Str, take domain: Domain) {
 
 // Fails unless a new field or group can take this name. No change may overwrite a field.
 pub fn Schema.check_free(self, name: Str) {
+  claim if succeeds { not @has_place(name) }
+
   if @fields.has(name) {
     fail BadChange { message: "there's already a field named {name}" }
   }
 
-  if not @fields_inside(name).is_empty() {
+  if @fields.any((field, _) => names.is_inside(field, name)) {
     fail BadChange { message: "there's already a group named {name}" }
   }
 
@@ -184,12 +186,30 @@ pub fn Schema.check_free(self, name: Str) {
   }
 }
 
-pub fn Schema.fields_inside(self, group: Str) -> List<Text> {
-  var found = List<Text>()
-  for name, _ in @fields {
-    if names.is_inside(name, group) { found.push(name) }
+pub spec fn Schema.has_place(self, place: Str) -> Bool {
+  any name, _ in @fields { names.is_at(name, place) }
+}
+
+// Returns the field of this name, or all those in the group of this name.
+pub fn Schema.fields_at(self, place: Str) -> List<Text> {
+  claim succeeds == @has_place(place)
+  claim if succeeds {
+    names.are_distinct(result) and every name: Text {
+      result.has(name) == (@fields.has(name) and names.is_at(name, place))
+    }
   }
 
+  var found = List<Text>()
+  for field, _ in @fields {
+    invariant names.are_distinct(found)
+    invariant every name: Text {
+      found.has(name) == (@fields.has(name) and not _rest.has(name) and names.is_at(name, place))
+    }
+
+    if names.is_at(field, place) { found.push(field) }
+  }
+
+  if found.is_empty() { fail no_such_field(place) }
   found
 }
 
