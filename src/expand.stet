@@ -4,7 +4,7 @@ import ./change { Change, value_after }
 import ./event { Event }
 import ./names
 import ./schema { BadChange, Schema }
-import ./value { Value }
+import ./value { Separator, Value }
 
 // Deletes a field or a group.
 pub fn delete(schema: Schema, place: Str) -> List<Change> {
@@ -111,6 +111,72 @@ fn move_each(sources: [Text], targets: [Text]) -> List<Change> {
     }
 
     changes.push(:move(source, targets[at]))
+  }
+
+  changes
+}
+
+// What's left of a value once `count` pieces have been cut off its front.
+spec fn remainder(whole: Value, separator: Separator, count: Int) -> Value {
+  if count <= 0 { whole } else { remainder(whole, separator, count - 1).after(separator) }
+}
+
+// A split into more than two fields becomes a series of splits, each of which cuts one field off
+// the front of the last.
+pub fn split(from: Str, separator: Separator, parts: [Text]) -> List<Change> {
+  claim succeeds == (parts.size >= 2 and names.are_distinct(parts))
+
+  // Each part gets its own piece, and the last gets all that's left.
+  claim every event: Event {
+    every i, part in parts {
+      left = remainder(event.get(from), separator, i)
+      if succeeds {
+        value_after(result, event, part)
+          == if i == parts.size - 1 { left } else { left.before(separator) }
+      }
+    }
+  }
+
+  claim every event: Event {
+    every name: Text {
+      if succeeds and not parts.has(name) {
+        value_after(result, event, name)
+          == if name == from { Value.missing } else { event.get(name) }
+      }
+    }
+  }
+
+  if parts.size < 2 {
+    fail BadChange { message: "a split needs at least two fields" }
+  }
+
+  if names.repeated(parts) is some(name) {
+    fail BadChange { message: "there's already a field named {name}" }
+  }
+
+  rest = parts[parts.size - 1]
+  var changes: List<Change> = [:split(from, separator, parts[0], rest)]
+  for at in 1..parts.size - 1 {
+    invariant every event: Event {
+      value_after(changes, event, rest) == remainder(event.get(from), separator, at)
+    }
+
+    invariant every event: Event {
+      every i in 0..at {
+        value_after(changes, event, parts[i])
+          == remainder(event.get(from), separator, i).before(separator)
+      }
+    }
+
+    invariant every event: Event {
+      every name: Text {
+        parts.has(name)
+          or value_after(changes, event, name)
+            == if name == from { Value.missing } else { event.get(name) }
+      }
+    }
+
+    changes.push(:split(rest, separator, parts[at], rest))
   }
 
   changes

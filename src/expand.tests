@@ -28,3 +28,23 @@ test "a moved group keeps its shape, and never mixes with another" {
   expect upgraded("move g.h to g") == "there's already a group named g"
   expect upgraded("move g to gh.g") == "gh is a field, so it can't hold gh.g"
 }
+
+fn split_text(text: Str, parts: [Text]) -> Text {
+  var event = Event.new()
+  event.set("a", :text(text))
+  event_json.encode(replay(split("a", "--", parts), event))
+}
+
+test "the last part gets all that's left, and those that the text doesn't reach are missing" {
+  parts: List<Text> = ["b", "c", "d", "e"]
+  expect split_text("1--2--3--4--5", parts) == `{"b":"1","c":"2","d":"3","e":"4--5"}`
+  expect split_text("1--", parts) == `{"b":"1","c":""}`
+  expect split_text("-----", parts) == `{"b":"","c":"","d":"-"}`
+}
+
+test "any of the parts can keep the whole field's name" {
+  expect split_text("1--2--3", ["a", "b", "c"]) == `{"a":"1","b":"2","c":"3"}`
+  expect split_text("1--2--3", ["b", "a", "c"]) == `{"a":"2","b":"1","c":"3"}`
+  expect split_text("1--2--3", ["b", "c", "a"]) == `{"a":"3","b":"1","c":"2"}`
+  expect split_text("1", ["b", "a", "c"]) == `{"b":"1"}`
+}

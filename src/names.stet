@@ -43,6 +43,17 @@ pub fn renamed(name: Str, last_part: Str) -> Text {
   "{group}.{last_part}"
 }
 
+// Returns a name that's in the list twice.
+pub fn repeated(names: [Text]) -> Str? {
+  claim (result is none) == are_distinct(names)
+
+  for at, name in names {
+    if names[..at].has(name) { return name }
+  }
+
+  none
+}
+
 expect groups_around("a.b.c") == ["a", "a.b"]
 expect is_inside("scan.at", "scan") and not is_inside("scanner", "scan")
 expect moved("a.b.c", "a.b", "x") == "x.c" and moved("a", "a", "x.y") == "x.y"

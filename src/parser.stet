@@ -169,8 +169,6 @@ fn Parser.rename(edit self) {
   @push_all(expand.move(@schema, from, names.renamed(from, last_part)))
 }
 
-// A split into more than two fields becomes a series of splits, each of which cuts one field off
-// the front of the last.
 fn Parser.split(edit self) {
   from = tokens.name(edit @input)
   tokens.keyword(edit @input, "at")
@@ -180,12 +178,5 @@ fn Parser.split(edit self) {
 
   var parts: List<Text> = [tokens.name(edit @input)]
   while @input.eat_token(",") { parts.push(tokens.name(edit @input)) }
-  if parts.size < 2 {
-    fail BadChange { message: "a split needs at least two fields" }
-  }
-
-  rest = parts[parts.size - 1]
-  for at, first in parts[..parts.size - 1] {
-    @push(:split(if at == 0 { from } else { rest }, separator, first, rest))
-  }
+  @push_all(expand.split(from, separator, parts))
 }
