@@ -18,6 +18,17 @@ pub spec fn Converter.turns(self, original: Event, converted: Event) -> Bool {
   @source.fits(original) and every name: Text { converted.get(name) == @value_of(original, name) }
 }
 
+// Says whether the original field `name` can be told from the converted event.
+pub spec fn Converter.preserves(self, name: Text) -> Bool {
+  every a: Event {
+    every b: Event {
+      every converted: Event {
+        if @turns(a, converted) and @turns(b, converted) { a.get(name) == b.get(name) }
+      }
+    }
+  }
+}
+
 pub fn Converter.convert(self, event: Event) -> Event {
   claim succeeds == @source.fits(event)
   claim if succeeds { @turns(event, result) }

@@ -92,6 +92,21 @@ pub spec fn Recipe.restores(self, converter: Converter, name: Text) -> Bool {
   }
 }
 
+pub proof fn restored_is_preserved(recipe: Recipe, converter: Converter, name: Text) {
+  require recipe.restores(converter, name)
+  claim converter.preserves(name)
+
+  prove every converted: Event {
+    every a: Value {
+      every b: Value {
+        if recipe.gives(converted, a) and recipe.gives(converted, b) { a == b }
+      }
+    }
+  } by {
+    gives_one_value(recipe, converted)
+  }
+}
+
 pub fn recover_field(converter: Converter, name: Text) -> Recovery {
   require converter.source.fields.has(name)
   claim if result is :possible(recipe) { recipe.restores(converter, name) }

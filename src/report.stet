@@ -2,32 +2,24 @@
 import ./converter { Converter }
 import ./formula { Formula }
 import ./history { History }
-import ./recovery { Loss, Recovery, recover_field }
+import ./recovery { Loss, Recovery, recover_field, restored_is_preserved }
 import ./reverse { Reverse }
 
 data Deletion { field: Text, version: Text }
 
 // `converter` has to be the one that was compiled from `span`.
 pub fn write(span: History, converter: Converter) -> Text {
+  claim if result.ends_with("nothing is lost\n") {
+    every name, _ in converter.source.fields { converter.preserves(name) }
+  }
+
   var out = "Version {span.oldest()} to version {span.newest()}\n\nOriginal fields\n"
   destinations = destinations_by_origin(converter)
   deletions = deletions_by_origin(span)
   for name in converter.source.fields.keys().sorted() {
-    recovery = recover_field(converter, name)
-    out.add("  {name}: {fate(recovery)}\n")
-    if destinations.get(name) is some(fields) {
-      out.add("    goes to {fields.sorted().join(", ")}\n")
-    }
-
-    for loss in recovery.losses() {
-      if not is_total(loss) { out.add("    {describe_loss(name, loss)}\n") }
-    }
-
-    if deletions.get(name) is some(found) {
-      for deletion in found {
-        out.add("    {deletion.field} is deleted in version {deletion.version}\n")
-      }
-    }
+    out.add(
+      describe_field(converter, name, destinations.get(name) else [], deletions.get(name) else [])
+    )
   }
 
   out.add("\nDirect converter\n")
@@ -42,6 +34,33 @@ pub fn write(span: History, converter: Converter) -> Text {
   }
 
   out + "\nReverse converter: {verdict}\n"
+}
+
+fn describe_field(
+  converter: Converter,
+  name: Text,
+  destinations: [Text],
+  deletions: [Deletion],
+) -> Text {
+  require converter.source.fields.has(name)
+  claim if result.starts_with("  {name}: survives") { converter.preserves(name) }
+
+  recovery = recover_field(converter, name)
+  if recovery is :possible(recipe) {
+    proof restored_is_preserved(recipe, converter, name)
+  }
+
+  var details = List<Text>()
+  if not destinations.is_empty() { details.push("goes to {destinations.sorted().join(", ")}") }
+  for loss in recovery.losses() {
+    if not is_total(loss) { details.push(describe_loss(name, loss)) }
+  }
+
+  for deletion in deletions {
+    details.push("{deletion.field} is deleted in version {deletion.version}")
+  }
+
+  "  {name}: {fate(recovery)}\n" + details.map(detail => "    {detail}\n").join("")
 }
 
 fn fate(recovery: Recovery) -> Text {

@@ -1,7 +1,7 @@
 // Reverse converters, which exist only where an upgrade loses nothing.
 import ./converter { Converter }
 import ./event { BadEvent, Event }
-import ./recovery { Recipe, gives_one_value, no_older_form, recover_field }
+import ./recovery { Recipe, gives_one_value, no_older_form, recover_field, restored_is_preserved }
 import ./value { Value }
 
 pub type Reverse { pub readonly forward: Converter, recipes: Map<Text, Recipe> }
@@ -11,6 +11,9 @@ pub type Reverse { pub readonly forward: Converter, recipes: Map<Text, Recipe> }
 // Returns none unless every field can be recovered.
 pub fn Reverse.of(forward: Converter) -> Reverse? {
   claim if result is some(found) { identical(found.forward, forward) }
+  claim if result is not none {
+    every name, _ in forward.source.fields { forward.preserves(name) }
+  }
 
   var recipes = Map<Text, Recipe>()
   for field, _ in forward.source.fields {
@@ -19,6 +22,7 @@ pub fn Reverse.of(forward: Converter) -> Reverse? {
     }
 
     :possible(recipe) = recover_field(forward, field) else return none
+    proof restored_is_preserved(recipe, forward, field)
     recipes[field] = recipe
   }
 

@@ -9,8 +9,8 @@ import subprocess
 from itertools import product
 from pathlib import Path
 
-from histories import History
-from language import fits, read, spell
+from histories import VALUES, History
+from language import fits, leaves, nested, read, spell
 
 REFUSED = "refused"
 SKIPPED = "skipped"
@@ -61,6 +61,38 @@ def check_newer_events(history, old, new, command):
             assert spell(history.upgraded(restored, old, new)) == line
 
 
+def check_fate(history, old, new, name, fate, details):
+    """Upgrades many values of one field, and sees which of them can still be told apart."""
+    field = leaves(history.fields[old])[name]
+    values = field.listed.union(filter(field.holds, VALUES))
+    values |= {history.value(field) for _ in range(30)}
+    alike = {}
+    for value in values:
+        alike.setdefault(spell(history.upgraded(nested({name: value}), old, new)), []).append(value)
+
+    if fate == "survives":
+        assert len(alike) == len(values), name
+    elif fate == "disappears":
+        assert len(alike) == 1 < len(values), name
+    elif field.kind == "codes":  # Every value has been tried, so the merges are known exactly.
+        merges = {frozenset(map(spell, group)) for group in alike.values() if len(group) > 1}
+        listed = re.findall(r"no longer told apart: (.+)", details)
+        assert fate == "merges" and merges, name
+        assert {frozenset(group.split(", ")) for group in listed} == merges, name
+    else:
+        assert fate == ("partly disappears" if "loses the part" in details else "merges"), name
+
+
+def check_report(history, old, new, has_reverse):
+    report = Path(f"out/{old}-to-{new}.txt").read_text(encoding="utf-8")
+    entries = re.findall(r"^  (\S+): (.+)\n((?:    .+\n)*)", report, re.MULTILINE)
+    assert [name for name, _, _ in entries] == sorted(leaves(history.fields[old]))
+    for entry in entries:
+        check_fate(history, old, new, *entry)
+    assert has_reverse == all(fate == "survives" for _, fate, _ in entries)
+    assert has_reverse == report.endswith("Reverse converter: offered, since nothing is lost\n")
+
+
 def check_pair(history, old, new, event_count, is_lossless):
     compiled = run("compile", "history", f"{old}:{new}", "--out", "out")
     assert compiled.returncode == 0, compiled.stderr
@@ -70,6 +102,7 @@ def check_pair(history, old, new, event_count, is_lossless):
     check_mix(history, old, forward, upgrades)
 
     reverse = f"out/{new}-to-{old}.json"
+    check_report(history, old, new, os.path.exists(reverse))
     if is_lossless or os.path.exists(reverse):
         backward = ("convert", reverse)
         check_mix(history, new, [backward], [(after, before) for before, after in upgrades])
