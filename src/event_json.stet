@@ -59,6 +59,7 @@ fn decode_value(node: json.Node) -> Value {
 // and gives equal events the same bytes.
 pub fn encode(event: Event) -> Text {
   var fields = List<Str>()
+  fields.reserve(event.values.size)
   for name, _ in event.values { fields.push(name) }
   fields.sort()
 

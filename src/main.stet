@@ -39,7 +39,13 @@ data Failure { exit_code: u8 = could_not_run, message: Text }
 const events_refused: u8 = 1
 const could_not_run: u8 = 2
 
+spec fn no_event_was_lost() -> Bool {
+  io.Reader.read_line never failed and convert_line never failed and print_event never failed
+}
+
 fn main() -> u8 {
+  claim if result == 0 { no_event_was_lost() }
+
   command = cli.read<Command>("upgrades") catch e { return cli.report(e) }
   run(command) catch e {
     failure = match e {
@@ -157,21 +163,10 @@ fn replay_events(span: History, input: Input) {
 
 // One bad event doesn't hold up those after it, but it's reported and fails the run.
 fn convert_lines(input: Input, layout: Layout, convert: fn(Event) -> Event fails BadEvent) {
-  var line_number = 0, refused = 0
-  io.with_stdout(write => {
-    io.reader_or_stdin(input.events?.path()).each_line(line => {
-      line_number += 1
-      if line.trim().is_empty() { return }
-      converted = convert(event_json.decode(line, layout)) catch bad {
-        complain("line {line_number}: {bad.message}")
-        refused += 1
-        return
-      }
+  claim if succeeds { no_event_was_lost() }
 
-      write(event_json.encode(converted) + "\n")
-    })
-  })
-
+  var refused = 0
+  io.with_stdout(write => { refused = handle_lines(input, layout, convert, write) })
   if refused > 0 {
     fail Failure {
       exit_code: events_refused,
@@ -179,3 +174,59 @@ fn convert_lines(input: Input, layout: Layout, convert: fn(Event) -> Event fails
     }
   }
 }
+
+// Returns the number of lines that were refused.
+fn handle_lines(
+  input: Input,
+  layout: Layout,
+  convert: fn(Event) -> Event fails BadEvent,
+  write: fn([u8]) fails io.Error,
+) -> Int {
+  // The input is read to its end, and each line that isn't blank is either printed or refused.
+  claim if succeeds {
+    last io.Reader.read_line returned none
+      and print_event.calls.size + refuse.calls.size == convert_line.calls.size
+  }
+
+  claim after io.Reader.read_line returned some(line) {
+    line.trim().is_empty() or convert_line(line) called
+  }
+
+  // What's printed is that line's converted event, and a refusal has that line's number.
+  claim before print_event(event, _) { last convert_line returned made and identical(made, event) }
+  claim before refuse(number, _) {
+    number == io.Reader.read_line.calls.size and not last convert_line returned _
+  }
+
+  claim if succeeds {
+    result == refuse.calls.size and (result > 0 or no_event_was_lost())
+  }
+
+  var reader = io.reader_or_stdin(input.events?.path()), line_number = 0, refused = 0
+  while reader.read_line() is some(line) {
+    invariant line_number == io.Reader.read_line.calls.size and refused == refuse.calls.size
+    invariant refused > 0 or convert_line never failed
+
+    line_number += 1
+    if line.trim().is_empty() { continue }
+    converted = convert_line(line, layout, convert) catch bad {
+      refuse(line_number, bad)
+      refused += 1
+      continue
+    }
+
+    print_event(converted, write)
+  }
+
+  refused
+}
+
+fn convert_line(line: [u8], layout: Layout, convert: fn(Event) -> Event fails BadEvent) -> Event {
+  convert(event_json.decode(line, layout))
+}
+
+fn print_event(event: Event, write: fn([u8]) fails io.Error) {
+  write(event_json.encode(event) + "\n")
+}
+
+fn refuse(line_number: Int, bad: BadEvent) { complain("line {line_number}: {bad.message}") }

@@ -120,6 +120,13 @@ test "a line that isn't UTF-8 is refused, and doesn't end the run" with scenario
   })
 }
 
+test "a byte-order mark doesn't spoil the first event" with scenarios {
+  with_tool(() => {
+    expect run_command("replay parcel 1:6", input: "\u{feff}{v1_events}")
+      == CommandResult { stdout: v6_events }
+  })
+}
+
 test "input that can't be read doesn't pass for having no events" with scenarios {
   with_tool(() => {
     expect run_command("compile parcel 1:3 --out out").exit_code == 0
