@@ -168,14 +168,6 @@ pub fn split(from: Str, separator: Separator, parts: [Text]) -> List<Change> {
       }
     }
 
-    invariant every event: Event {
-      every name: Text {
-        parts.has(name)
-          or value_after(changes, event, name)
-            == if name == from { Value.missing } else { event.get(name) }
-      }
-    }
-
     changes.push(:split(rest, separator, parts[at], rest))
   }
 

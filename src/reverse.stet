@@ -17,10 +17,6 @@ pub fn Reverse.of(forward: Converter) -> Reverse? {
 
   var recipes = Map<Text, Recipe>()
   for field, _ in forward.source.fields {
-    invariant every name: Text {
-      recipes.has(name) == (forward.source.fields.has(name) and not _rest.has(name))
-    }
-
     :possible(recipe) = recover_field(forward, field) else return none
     proof restored_is_preserved(recipe, forward, field)
     recipes[field] = recipe

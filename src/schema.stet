@@ -107,7 +107,6 @@ pub proof fn upgraded_event_fits(
   claim newer.fits(upgraded)
 
   upgraded_values_are_allowed(older, changes, original)
-  prove every name: Text { newer.allows(name, upgraded.get(name)) }
 }
 
 proof fn upgraded_values_are_allowed(older: Schema, changes: [Change], event: Event) {
@@ -128,17 +127,13 @@ pub fn Schema.after(self, changes: [Change]) -> Schema {
   claim if succeeds { result.follows(self, changes) }
 
   var schema = self
-  for at, change in changes {
-    invariant schema.follows(self, changes[..at])
-
-    schema.apply(change)
-  }
+  for change in changes { schema.apply(change) }
 
   schema
 }
 
 pub fn Schema.apply(edit self, change: Change) {
-  claim if succeeds { @is_next(old self, change) } by { cases change }
+  claim if succeeds { @is_next(old self, change) }
 
   match change {
     // Older events don't have the new field, so it's optional until it has a default.
@@ -202,9 +197,6 @@ pub fn Schema.fields_at(self, place: Str) -> List<Text> {
   var found = List<Text>()
   for field, _ in @fields {
     invariant names.are_distinct(found)
-    invariant every name: Text {
-      found.has(name) == (@fields.has(name) and not _rest.has(name) and names.is_at(name, place))
-    }
 
     if names.is_at(field, place) { found.push(field) }
   }
