@@ -20,6 +20,8 @@ SPEC.md is a short brief, so these were decided without the owner.
 - Numbers keep their spelling and are compared by it: `10`, `10.0` and `"10"` are three codes.
 - Blank lines of input are skipped. An event is refused if it repeats a key, has a dot in a field's key or has half a surrogate pair.
 - A history is refused if a change would overwrite a field or a group, maps a code that the field can't have, splits a field that isn't always text, or gives a default that the field can't hold or doesn't need.
+- A group can't move into itself, or to a name that's in use, even that of the group around it. So two groups never merge.
+- A later version accepts each field's values by themselves, in any combination. A code that has been mapped away is refused there, except in a `text` or `any` field. Every part of a split `text` may hold any text, even the separator.
 - A version's name is made of digits, small letters, dots and underscores. A pair names the older version first.
 - A required field with a single code carries no information, so it survives even its deletion.
 - The search for losses errs toward finding one. It doesn't notice that a mapping has used up a value of a `text` field before a split, or that one separator rules out a longer one. Such a pair may be denied a reverse converter that it could have had.

@@ -61,15 +61,39 @@ Proved for every list of changes and every event, from when they've been read un
 - A direct converter accepts exactly the events that fit its version, and gives the same record as applying every change in order.
 - What a field held when it was deleted has no effect on any field afterwards, even one with the same name.
 - If a reverse converter can be built, no two events upgrade to the same one, and it turns each upgraded event back into the original.
-- A field that's found to survive can be worked out from the converted event.
 - Joining the halves of a split gives the whole text back.
+
+Proved of versions and pairs:
+- A pair is accepted only if both its versions exist and are in order, and is never refused then. It gets the older version's format, and exactly the changes between the two.
+- A later version's field allows the values of its type, its declared codes and whatever an older value turns into, and nothing else.
+- An upgraded event fits the newer version, and upgrading it further is the same as upgrading the original all the way.
+
+Proved of the single changes that a statement is broken into, once its names have been read:
+- Deleting a group removes every field in it, and no other.
+- Moving a group takes each field's value to its new name, leaves none behind and touches nothing else.
+- A split into any number of fields gives each its own piece and the last all that's left, and touches nothing else.
+
+Proved of the report's text:
+- If a field's entry says "survives", no two events that differ in that field upgrade to the same one.
+- If the report ends with "nothing is lost", that's true of every field.
+
+Proved of the loop that `convert` and `replay` share:
+- Unless reading or writing fails, it reads the input to its end. Each line that isn't blank is converted and passed on to be printed, or else refused with its own number.
+- The exit code isn't 0 if a line couldn't be read, converted or printed.
+
+The proofs don't rule out a crash, which ends the run with a failing exit code.
 
 Checked on every event: a reverse converter upgrades its answer again, and refuses the event unless that gives exactly what it was given.
 
 Only tested:
-- Reading histories, working out each version's fields, reading and writing events and converter files, and the report's words.
-- That each single change does what the table above says.
+- Reading a history's text into its versions, the new name that a `rename` stands for, and which histories are refused.
+- That each single change does what the table above says, such as where one split cuts a text.
+- Reading and writing events and converter files, cutting the input into lines, and printing a refusal.
+- That each command uses the pair or the converter that it was given, and that `replay` refuses the same events as `convert`.
+- That the report has an entry for each field, and the rest of its words.
 - That a reported loss is real, and so that a pair which loses nothing does get a reverse converter. NOTES.md has a rare exception.
-- That each event is either converted or reported, and that `compile` writes a reverse converter only when one can be built, and leaves no outdated one beside a new converter.
+- That `compile` writes a reverse converter only when one can be built, and leaves no outdated one beside a new converter.
+
+[test/model.py](test/model.py) compares the built program with an independent model, on random histories of up to 10,000 versions. It draws every statement and type, groups, mistaken statements and pairs that start at later versions. It sends mixes of good and bad lines in both directions, and checks each report against what becomes of the field's values.
 
 Speed, measured by hand: a million of the example's events convert in about a second, and 10,000 renames or mappings compile in about a second. Each field is worked out by itself, so a split into dozens of fields is slower in `convert` than in `replay`.
