@@ -71,7 +71,7 @@ Proved of versions and pairs:
 Proved of the single changes that a statement is broken into, once its names have been read:
 - Deleting a group removes every field in it, and no other.
 - Moving a group takes each field's value to its new name, leaves none behind and touches nothing else.
-- A split into any number of fields gives each its own piece and the last all that's left, and touches nothing else.
+- A split replaces a field with any number of parts, and touches nothing else. Each part gets its own piece, and the last gets all that's left.
 
 Proved of the report's text:
 - If a field's entry says "survives", no two events that differ in that field upgrade to the same one.
