@@ -35,3 +35,13 @@ if [ -c /dev/full ] && "$PROGRAM" convert out/1-to-2.json v1 > /dev/full 2> erro
   echo "output was lost without a failing exit code"
   exit 1
 fi
+
+# `compile` writes all its files, even if nobody reads what it prints.
+mkfifo closed
+: < closed &
+exec 3> closed
+wait
+code=0
+"$PROGRAM" compile history 1:2 --out unread >&3 2> errors || code=$?
+diff -r out unread
+[ "$code" = 2 ]
