@@ -43,8 +43,16 @@ spec fn no_event_was_lost() -> Bool {
   io.Reader.read_line never failed and convert_line never failed and print_event never failed
 }
 
+spec fn nothing_was_printed() -> Bool {
+  Console.print never called and io.write_stdout never called and io.with_stdout never called
+}
+
 fn main() -> u8 {
   claim if result == 0 { no_event_was_lost() }
+
+  // Printing to a closed pipe ends the run, so it has to wait until the files are finished.
+  claim before io.save(_, _) { nothing_was_printed() }
+  claim before io.remove(_, _) { nothing_was_printed() }
 
   command = cli.read<Command>("upgrades") catch e { return cli.report(e) }
   run(command) catch e {
