@@ -104,13 +104,18 @@ fn print_reports(spans: [History]) {
 }
 
 fn emit(file: cli.File, pairs: [Text], folder: Path) {
-  spans = read_spans(file, pairs)
-  io.make_folders(folder)
-  _lock = io.lock("{folder}/")  // Two runs at once could otherwise mix their files for one pair.
-  for span in spans { emit_pair(span, file.path(), folder) }
+  written = save_pairs(read_spans(file, pairs), file.path(), folder)
+  io.write_stdout(written.map(name => "wrote {name}\n").join(""))
 }
 
-fn emit_pair(span: History, history_path: Path, folder: Path) {
+// Returns the names of the files that it wrote.
+fn save_pairs(spans: [History], history_path: Path, folder: Path) -> List<Text> {
+  io.make_folders(folder)
+  _lock = io.lock("{folder}/")  // Two runs at once could otherwise mix their files for one pair.
+  spans.flat_map(span => save_pair(span, history_path, folder))
+}
+
+fn save_pair(span: History, history_path: Path, folder: Path) -> List<Text> {
   converter = compile(span.schema, span.changes())
   forward = ConverterFile {
     older: span.oldest(),
@@ -127,18 +132,18 @@ fn emit_pair(span: History, history_path: Path, folder: Path) {
     }
   }
 
+  var files: List<(Text, Text)> = [
+    (forward.name(), forward.encode()),
+    (report_name, report.write(span, converter)),
+  ]
+  if Reverse.of(converter) is not none { files.push((backward.name(), backward.encode())) }
+
   // The history may have changed since an earlier run. That run's reverse converter and report go
   // first, so that they're never left beside a converter that they don't belong to.
   io.remove("{folder}/{backward.name()}")
   io.remove("{folder}/{report_name}")
-  save(folder, forward.name(), forward.encode())
-  save(folder, report_name, report.write(span, converter))
-  if Reverse.of(converter) is not none { save(folder, backward.name(), backward.encode()) }
-}
-
-fn save(folder: Path, name: Str, contents: Str) {
-  io.save("{folder}/{name}", contents)
-  Console.print("wrote {name}")
+  for (name, contents) in files { io.save("{folder}/{name}", contents) }
+  files.map(((name, _)) => name)
 }
 
 fn read_converter(file: cli.File) -> ConverterFile {
