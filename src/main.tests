@@ -191,6 +191,30 @@ test "editing a lossy converter's direction doesn't make a reverse converter" wi
   })
 }
 
+// Compiles the history, and runs a copy of one of its converters in which `from` has become `to`.
+fn run_edited(history: Str, converter: Str, from: Str, to: Str, input: Str) -> CommandResult {
+  write_file("history", history)
+  expect run_command("compile history 1:2 --out out").exit_code == 0
+  original = read_file("out/{converter}.json") else panic("it was just written")
+  write_file("edited", original.replace(from, to))
+  run_command("convert edited", input: input)
+}
+
+test "a reverse converter with a code that isn't JSON is refused" with scenarios {
+  with_tool(() => {
+    expect run_edited(lossless, "2-to-1", `"other": "1"`, `"other": "PU"`, `{"st":3}`)
+      == stopped("edited isn't a converter: a value for st isn't JSON")
+  })
+}
+
+test "a converter that would write a key twice is refused" with scenarios {
+  history = "version 1 field a any field b any  version 2 rename b to c"
+  with_tool(() => {
+    expect run_edited(history, "1-to-2", `"c"`, `"a.c"`, `{"a":1,"b":2}`)
+      == stopped("edited isn't a converter: a is both a field and a group")
+  })
+}
+
 test "compile saves the reports that report prints" with scenarios {
   with_tool(() => {
     written = ["1-to-3.json", "1-to-3.txt", "3-to-1.json", "1-to-6.json", "1-to-6.txt"]
