@@ -2,6 +2,7 @@
 import json { Json }
 import ./converter { Converter }
 import ./formula { Formula }
+import ./names
 import ./value { Value, is_bare_literal }
 
 pub type Direction = forward | backward
@@ -25,24 +26,37 @@ pub fn ConverterFile.encode(self) -> Text { json.pretty(json.encode(self)) + "\n
 
 pub fn decode(contents: [u8]) -> ConverterFile {
   file = json.decode_saved<ConverterFile>(contents) catch e { fail BadFile { message: "{e}" } }
-  for name, formula in file.converter.formulas {
-    if not writes_valid_json(formula) { fail BadFile { message: "a value for {name} isn't JSON" } }
-  }
+
+  // Either version's fields may be written, depending on the direction.
+  check_names(file.converter.source.fields.keys())
+  check_names(file.converter.formulas.keys())
+  for name, domain in file.converter.source.fields { check_values(name, domain.listed.keys()) }
+  for name, formula in file.converter.formulas { check_values(name, values_in(formula)) }
 
   file
 }
 
-// The source of a value that isn't text is copied into events as it is.
-fn writes_valid_json(formula: Formula) -> Bool {
-  match formula {
-    :constant(value) => is_valid(value)
-    :field(_, steps) => not steps.any(
-      step => step is :recode(mapping) and mapping.entries.any((_, to) => not is_valid(to))
-    )
+// A field and a group of one name would be written as the same key twice.
+fn check_names(fields: [Text]) {
+  taken = Set.of(fields)
+  for field in fields {
+    if names.groups_around(field).first_where(group => taken.has(group)) is some(name) {
+      fail BadFile { message: "{name} is both a field and a group" }
+    }
   }
 }
 
-fn is_valid(value: Value) -> Bool {
-  :other(source) = value else return true
-  is_bare_literal(source)
+// The source of a value that isn't text is copied into events as it is.
+fn check_values(name: Str, values: [Value]) {
+  if values.any(value => value is :other(source) and not is_bare_literal(source)) {
+    fail BadFile { message: "a value for {name} isn't JSON" }
+  }
+}
+
+fn values_in(formula: Formula) -> List<Value> {
+  match formula {
+    :constant(value) => [value]
+    :field(_, steps) =>
+      steps.flat_map(step => if step is :recode(mapping) { mapping.mentioned() } else { [] })
+  }
 }
