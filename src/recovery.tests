@@ -36,6 +36,16 @@ test "a split loses nothing unless a half that matters is deleted" {
   expect not survives(`codes "DL-1", "DL-2"`, `split a at "-" into a, b  delete b`)
 }
 
+test "a second split loses nothing by what the first has ruled out" {
+  expect survives("text", `split a at " " into a, b  split a at ", " into a, c  default c = ""`)
+  expect survives("text", `split a at "-" into a, b  split a at "--" into a, c  delete c`)
+  expect survives("text", `split a at "--" into a, b  split a at "-" into a, c  default c = "-"`)
+  expect not survives(
+    "text",
+    `split a at "--" into a, b  split a at "/" into a, c  default c = "-"`,
+  )
+}
+
 test "a deleted field is lost, unless it only ever had one value" {
   expect not survives("text", "delete a  add a text")
   expect survives("codes 1", "delete a")
