@@ -24,5 +24,5 @@ SPEC.md is a short brief, so these were decided without the owner.
 - A later version accepts each field's values by themselves, in any combination. A code that has been mapped away is refused there, except in a `text` or `any` field. Every part of a split `text` may hold any text, even the separator.
 - A version's name is made of digits, small letters, dots and underscores. A pair names the older version first.
 - A required field with a single code carries no information, so it survives even its deletion.
-- The search for losses errs toward finding one. It doesn't notice that a mapping has used up a value of a `text` field before a split, or that one separator rules out a longer one. Such a pair may be denied a reverse converter that it could have had.
+- The search for losses errs toward finding one. It doesn't notice that a mapping has used up a value of a `text` field before a split. Such a pair may be denied a reverse converter that it could have had.
 - Compiling a pair again replaces its files, and removes its reverse converter if it now loses information. Other pairs' files are left alone.

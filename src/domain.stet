@@ -1,5 +1,6 @@
 // The set of values that a field can hold, and what a mapping or a split does to that set.
 import ./mapping { Mapping }
+import ./separators { completions, lacks_all, overlaps_are_found }
 import ./value { Separator, Value }
 
 // A domain has the values that it lists, and all those that `open` describes. It lists `missing`
@@ -10,13 +11,42 @@ pub type Open =
   | nothing
   | texts(without: List<Separator>)  // Every text that has none of these separators in it.
   | anything
+  // The same as `texts`, but without those that begin with one of `starts`. A text that has no "--"
+  // and is split at "-" leaves a tail that can't begin with "-".
+  | tails(without: List<Separator>, starts: List<Separator>)
 
 pub fn Open.has(self, value: Value) -> Bool {
   match self {
     :nothing => false
-    :texts(without) => value is :text(text) and without.all(part => text.find_bytes(part) is none)
+    :texts(without) => value is :text(text) and lacks_all(text, without)
+    :tails(without, starts) => value is :text(text)
+      and lacks_all(text, without)
+      and starts.all(start => not text.starts_with(start))
     :anything => value is not :missing
   }
+}
+
+fn Open.before(self, separator: Separator) -> Open {
+  claim every value: Value {
+    if @has(value) { result.has(value.before(separator)) }
+  }
+
+  var open = copy self
+  if edit open is :texts(without) | :tails(without, _) { without.push_unique(separator) }
+  open
+}
+
+fn Open.after(self, separator: Separator) -> Open {
+  claim every value: Value {
+    if @has(value) {
+      value.after(separator) is :missing or result.has(value.after(separator))
+    }
+  }
+
+  :texts(without) | :tails(without, _) = self else return self
+  starts = completions(separator, without)
+  proof overlaps_are_found(separator, without, starts)
+  if lacks_all(separator, without) { :tails(copy without, starts) } else { :nothing }
 }
 
 pub fn Domain.has(self, value: Value) -> Bool { @listed.has(value) or @open.has(value) }
@@ -68,13 +98,7 @@ pub fn Domain.before(self, separator: Separator) -> Domain {
 
   var listed = Set<Value>()
   for value in @listed { listed.add(value.before(separator)) }
-  open: Open = if @open is :texts(without) {
-    :texts(copy without + [separator])
-  } else {
-    copy @open
-  }
-
-  Domain { listed, open }
+  Domain { listed, open: @open.before(separator) }
 }
 
 pub fn Domain.after(self, separator: Separator) -> Domain {
@@ -91,13 +115,13 @@ pub fn Domain.after(self, separator: Separator) -> Domain {
   var listed = Set<Value>()
   for value in @listed { listed.add(value.after(separator)) }
   if not @is_finite() { listed.add(:missing) }
-  never_splits = @open is :texts(without) and without.has(separator)
-  Domain { listed, open: if never_splits { :nothing } else { copy @open } }
+  Domain { listed, open: @open.after(separator) }
 }
 
 // Returns the domains of the two fields that a split makes. Both keep the whole field's type: once
 // it's a field of its own, scanners may put the separator in the first half too.
 pub fn Domain.split(self, separator: Separator) -> (Domain, Domain) {
+  require @open is not :tails(_, _)  // A history can't declare such a field.
   claim result.0.open == @open and result.1.open == @open
   claim every part: Value {
     result.0.has(part)
