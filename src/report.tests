@@ -57,3 +57,12 @@ test "a field that's added and deleted between the two versions loses nothing" {
   expect report_of(`version 1 field a text  version 2 add b text = ""  version 3 delete b`)
     .ends_with("  a = a\n\nReverse converter: offered, since nothing is lost\n")
 }
+
+test "a field disappears if the only part that's kept is one that it never reaches" {
+  changes = each(
+    `text  version 2 split a at "/" into a, b  delete b  split a at "/" into a, c  delete a`,
+    `codes "DE", "NL"  version 2 split a at "/" into a, c  delete a`,
+  )
+  report = report_of("version 1 field a {changes}")
+  expect report.contains("  a: disappears\n") and not report.contains("goes to")
+}
