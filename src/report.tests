@@ -1,5 +1,8 @@
+import ./change { replay }
 import ./converter { compile }
+import ./event { Event }
 import ./parser
+import ./samples { Edit, Kind }
 
 fn report_of(text: Str) -> Text {
   history = parser.parse(text)
@@ -65,4 +68,41 @@ test "a field disappears if the only part that's kept is one that it never reach
   )
   report = report_of("version 1 field a {changes}")
   expect report.contains("  a: disappears\n") and not report.contains("goes to")
+}
+
+fn edits_of(field: u8) -> List<Edit> {
+  [:delete(field), :default(field, :slashed), :split_at_slash(field), :split_at_dashes(field)]
+}
+
+fn check_destinations(history: History) {
+  domain = history.schema.fields["a"]
+  changes = history.changes()
+  values = domain.listed.keys() + samples.values().filter(value => domain.open.has(value))
+  upgraded = values.map(value => {
+    var event = Event.new()
+    event.set("a", value)
+    replay(changes, event)
+  })
+
+  converter = compile(history.schema, changes)
+  destinations = destinations_by_origin(converter).get("a") else []
+  for name, _ in converter.formulas {
+    arrivals = Set.of(upgraded.map(event => event.get(name)))
+    if arrivals.size > 1 {
+      expect destinations.has(name)
+    } else if arrivals.has(:missing) or not domain.is_finite() {  // Codes may all merge into one.
+      expect not destinations.has(name)
+    }
+  }
+}
+
+test "in short histories, a field goes to just the fields that something of it reaches" {
+  kind = each(Kind.all)
+  first = each(edits_of(0))
+  later = edits_of(0) + edits_of(1) + edits_of(2) + edits_of(3)
+  for second in later {
+    for third in later {
+      check_destinations(samples.history_of(kind, :text, [first, second, third]))
+    }
+  }
 }
