@@ -53,6 +53,14 @@ pub fn Domain.has(self, value: Value) -> Bool { @listed.has(value) or @open.has(
 
 pub fn Domain.is_finite(self) -> Bool { @open is :nothing }
 
+pub fn Domain.only_value(self) -> Value? {
+  claim every value: Value {
+    if result is some(only) and @has(value) { value == only }
+  }
+
+  if @is_finite() and @listed.size == 1 { @listed.keys()[0] } else { none }
+}
+
 pub fn Domain.optional(take self) -> Domain {
   @listed.add(:missing)
   self

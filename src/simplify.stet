@@ -13,6 +13,8 @@ pub fn simplified(formula: Formula, source: Schema) -> Formula {
 
   :field(name, steps) = formula else return formula
   domain = source.fields.get(name) else return :constant(run_steps(steps, :missing))
+  if fixed_result(steps, domain) is some(value) { return :constant(value) }
+
   composed: List<Step> = if domain.is_finite() {
     [:recode(tabulated(steps, domain.listed))]
   } else {
@@ -20,6 +22,27 @@ pub fn simplified(formula: Formula, source: Schema) -> Formula {
   }
 
   :field(name, pruned(composed, domain))
+}
+
+// A split may make a part that no old event reaches, which is then always missing or a default.
+// Codes that are all mapped to one don't count, since they do arrive.
+fn fixed_result(steps: [Step], original: Domain) -> Value? {
+  claim every value: Value {
+    if result is some(fixed) and original.has(value) { outcome(steps, value) == fixed }
+  }
+
+  if not steps.any(step => step is :after(_)) { return none }
+  var domain = copy original, codes_arrive = original.is_finite()
+  for at, step in steps {
+    invariant every value: Value {
+      if original.has(value) { domain.has(outcome(steps[..at], value)) }
+    }
+
+    domain = step.image(domain)
+    if domain.only_value() is some(:missing) { codes_arrive = false }
+  }
+
+  if codes_arrive { none } else { domain.only_value() }
 }
 
 // If a field has a list of codes, then everything that's done to it, splits too, is one mapping.
