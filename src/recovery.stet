@@ -15,7 +15,8 @@ pub type Recipe =
   | unmap(inverse: Mapping, mapped: Recipe)
   | join(first: Recipe, separator: Separator, rest: Recipe)
 
-// `cuts` are the splits that lead to the part of the field that's affected.
+// `cuts` are the splits that lead to the part of the field that's affected, with the last one
+// first.
 pub data Loss { cuts: List<Step> = [], kind: LossKind }
 pub type LossKind = dropped | merged(List<Value>)
 
@@ -255,10 +256,16 @@ fn merges<K: Key + Copy>(codes: [Value], results: [K]) -> List<Loss> {
   groups.values().filter(group => group.size > 1).map(group => Loss { kind: :merged(group) })
 }
 
-pub fn Recovery.losses(self) -> List<Loss> {
-  if self is :impossible(losses) { losses } else { [] }
+pub fn Recovery.losses(take self) -> List<Loss> {
+  match take self {
+    :possible(_) => []
+    :impossible(losses) => losses
+  }
 }
 
-fn Recovery.losses_in(self, cut: Step) -> List<Loss> {
-  @losses().map(loss => Loss { ..loss, cuts: [cut] + loss.cuts })
+// The losses are changed in place, since a copy at each of many splits would take too long.
+fn Recovery.losses_in(take self, cut: Step) -> List<Loss> {
+  var losses = @losses()
+  for edit loss in losses { loss.cuts.push(cut) }
+  losses
 }

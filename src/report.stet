@@ -52,7 +52,7 @@ fn describe_field(
 
   var details = List<Text>()
   if not destinations.is_empty() { details.push("goes to {destinations.sorted().join(", ")}") }
-  for loss in recovery.losses() {
+  for loss in (copy recovery).losses() {
     if not is_total(loss) { details.push(describe_loss(name, loss)) }
   }
 
@@ -75,7 +75,7 @@ fn fate(recovery: Recovery) -> Text {
 fn is_total(loss: Loss) -> Bool { loss.kind is :dropped and loss.cuts.is_empty() }
 
 fn describe_loss(name: Str, loss: Loss) -> Text {
-  part = Formula.field(name, loss.cuts).spelling()
+  part = Formula.field(name, loss.cuts.reversed()).spelling()
   match loss.kind {
     :dropped => "loses the part ({part})"
     :merged(values) => {

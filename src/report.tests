@@ -56,6 +56,11 @@ test "each fate is reported, with its reason" {
     """
 }
 
+test "a lost part's cuts are listed in the order that they're made" {
+  expect report_of(`version 1 field a text  version 2 split a at "/" into a, b, c  delete b`)
+    .contains(`loses the part (a | after "/" | before "/")`)
+}
+
 test "a field that's added and deleted between the two versions loses nothing" {
   expect report_of(`version 1 field a text  version 2 add b text = ""  version 3 delete b`)
     .ends_with("  a = a\n\nReverse converter: offered, since nothing is lost\n")
