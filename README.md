@@ -17,7 +17,7 @@ Compiles a history of changes to a tracking event's format into one direct conve
 | `convert CONVERTER [EVENTS]` | Runs a converter, which doesn't need the history. |
 | `replay HISTORY OLD:NEW [EVENTS]` | Applies every change in order, to compare with. |
 
-Events are JSON objects, one on each line of a file or of standard input. One that doesn't fit its version is reported with its line number, and the rest are still converted. The exit code is then 1. It's 2 if the run couldn't be done, as with a mistake in the history.
+Events are JSON objects, one on each line of a file or of standard input. One that doesn't fit its version is reported with its line number, and the rest are still converted. The exit code is then 1. It's 2 if the run couldn't be done, as with a mistake in the history. `convert` and `replay` end with 141 if their output is closed, as by `head`.
 
 Part of the example's report:
 
@@ -81,19 +81,21 @@ Proved of the loop that `convert` and `replay` share:
 - Unless reading or writing fails, it reads the input to its end. Each line that isn't blank is converted and passed on to be printed, or else refused with its own number.
 - The exit code isn't 0 if a line couldn't be read, converted or printed.
 
+Proved of `compile`: it prints nothing on standard output until it has saved or removed its last file.
+
 The proofs don't rule out a crash, which ends the run with a failing exit code.
 
 Checked on every event: a reverse converter upgrades its answer again, and refuses the event unless that gives exactly what it was given.
 
 Only tested:
 - Reading a history's text into its versions, the new name that a `rename` stands for, and which histories are refused.
-- That each single change does what the table above says, such as where one split cuts a text.
+- That each single change does what the table above says, such as where one split cuts a text, and which values `text`, `any` and `codes` stand for.
 - Reading and writing events and converter files, cutting the input into lines, and printing a refusal.
 - That each command uses the pair or the converter that it was given, and that `replay` refuses the same events as `convert`.
-- That the report has an entry for each field, and the rest of its words.
+- That the report has an entry for each field, and the rest of its words, such as where a field goes.
 - That a reported loss is real, and so that a pair which loses nothing does get a reverse converter. NOTES.md has a rare exception.
 - That `compile` writes a reverse converter only when one can be built, and leaves no outdated one beside a new converter.
 
 [test/model.py](test/model.py) compares the built program with an independent model, on random histories of up to 10,000 versions. It draws every statement and type, groups, mistaken statements and pairs that start at later versions. It sends mixes of good and bad lines in both directions, and checks each report against what becomes of the field's values.
 
-Speed, measured by hand: a million of the example's events convert in about a second, and 10,000 renames or mappings compile in about a second. Each field is worked out by itself, so a split into dozens of fields is slower in `convert` than in `replay`.
+Speed, measured by hand: a million of the example's events convert in about a second. Compiling takes time that grows with the square of the number of fields, or of the changes to one field: 20,000 renamed fields take 3 s, and 10,000 mappings of one field up to 4 s. A split into 50 fields takes three times as long in `convert` as in `replay`.
