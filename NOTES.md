@@ -1,15 +1,7 @@
 # Notes
 
 ## Open questions
-SPEC.md is a short brief, so these were decided without the owner.
-
-- **What is an emitted converter?** A JSON file that this command runs without the history. It isn't source code in another language.
-- **What if an event doesn't fit its version?** It's refused, even if it only has a field too many. Passing an unknown field on could fill a later field of the same name.
-- **What does a reverse converter do with an event that the old version can't express,** such as one with a newer status code? It refuses the event, since going back would lose something.
-- **May the report find a loss that can't happen?** It does where a mapping uses up a value of a `text` field before a split. `split a at "/" into a, b  map a "UK" => "UK/GB"  split a at "/" into a, c  delete c` loses nothing, yet `a` "partly disappears" and there's no reverse converter. That errs on the safe side. To be exact, the search would have to follow a split's halves together.
-- **May a group move to a name that's in use?** No, nor into itself, so two groups never merge. That refuses `move g.h to g` even if h is all that g holds, which then takes two moves. That one case could be allowed.
-- **Do scanners send keys with a space, a dot, `"`, `#`, `,` or `=` in them?** A history can't name such a field, so its events are refused, unless the key is inside an `any` value. Names in quotes would allow it.
-- **Does a direct converter have to be faster than `replay`?** It's slower on a split into dozens of fields, since each is worked out by itself. Sharing that work would need a more complex converter.
+- **May the stamp have a name that's only used in the middle of a version,** as `tmp` is in `move a to tmp  move b to a  move tmp to b`? It may, since no version's events have that field.
 
 ## Rules that must always hold
 1. A direct converter gives exactly the record that I'd get by applying every change in order.
@@ -17,8 +9,21 @@ SPEC.md is a short brief, so these were decided without the owner.
 3. I'm offered a reverse converter only when nothing was lost, and it gives me back my original event.
 4. If the report says that a field survives, its value can be told from the converted event.
 5. No event vanishes silently: each is either converted, or refused with its line number and a failing exit code.
+6. Apart from its stamp, `feed` gives me an event of another version exactly as `convert` would for that pair, whatever else is in the feed.
+7. Each line of a feed that isn't blank is either printed or refused, once and in order, and the rejects are exactly the refused lines.
+8. If I feed the output in again, with the same history, target and stamp, nothing is refused and nothing changes.
 
 ## Other rules
+### Decided by the owner
+- An emitted converter is a JSON file that this command runs without the history. It isn't source code in another language.
+- An event that doesn't fit its version is refused, even if it only has a field too many. Passing an unknown field on could fill a later field of the same name.
+- A reverse converter refuses an event that the old version can't express, such as one with a newer status code, since going back would lose something.
+- The report may find a loss that can't happen, where a mapping uses up a value of a `text` field before a split. `split a at "/" into a, b  map a "UK" => "UK/GB"  split a at "/" into a, c  delete c` loses nothing, yet `a` "partly disappears" and there's no reverse converter. That errs on the safe side.
+- A group can't move to a name that's in use, nor into itself, so two groups never merge. That refuses `move g.h to g` even if h is all that g holds, which then takes two moves.
+- A history can't name a field whose key has a space, a dot, `"`, `#`, `,` or `=` in it. An event with such a key is refused, unless the key is inside an `any` value.
+- A direct converter doesn't have to be faster than `replay`. It's slower on a split into dozens of fields, since each is worked out by itself.
+
+### Events, histories and converters
 - The order of keys and a group with no fields in it aren't information. Fields are written in the order of their whole names, and empty groups are left out, so a round trip gives back the same fields and not the same bytes.
 - `null` is a value, so a default doesn't replace it and a `text` field refuses it.
 - Numbers keep their spelling and are compared by it: `10`, `10.0` and `"10"` are three codes.
@@ -31,3 +36,10 @@ SPEC.md is a short brief, so these were decided without the owner.
 - If a split makes a part that no old event reaches, the report lists it as new, and the old field doesn't go to it. Codes that are all mapped to one are said to merge.
 - A converter file is refused if it has a code that isn't JSON, or a name that's both a field and a group. Other edits aren't noticed.
 - Compiling a pair again replaces its files, and removes its reverse converter if it now loses information. Other pairs' files are left alone. The files are listed once they've all been written, so a run that fails lists none.
+
+### Feeds
+- Only a stamp takes its empty groups with it. With `--stamp meta.v`, an unstamped event that has `"meta":{}` is refused, unless its version has that group.
+- A line counts under `no version` if its stamp names no version, if it has none and there's no `--unstamped`, or if it can't be read as a JSON object, which includes repeating a key and having half a surrogate pair.
+- The counts are the last lines on standard error, after the total of refused events, and have no `upgrades:` before them. A run that ends with 2 prints none.
+- A refused line keeps its CR LF in the rejects, and the first line keeps its byte-order mark.
+- The rejects file is replaced in one step, after the last event has been printed, so a run that stops partway leaves it as it was. It can't be the file that standard input is redirected from.
