@@ -39,6 +39,13 @@ pub fn name(edit input: Scanner) -> Text {
   found
 }
 
+// Says whether a history could give a field exactly this name.
+pub fn is_name(text: Str) -> Bool {
+  var input = scan.new(text)
+  found = name(edit input) catch _ { return false }
+  found == text
+}
+
 pub fn is_at_value(edit input: Scanner) -> Bool {
   if input.skip_to_token() is some('"' | '-' | '0'..='9') { return true }
   var ahead = copy input
