@@ -59,14 +59,22 @@ pub fn History.between(self, from: Str, to: Str) -> History {
     fail BadPair { message: "version {from} isn't older than version {to}" }
   }
 
+  @span(start, end)
+}
+
+// The same by position. A span may have just one version, and then it has no changes.
+pub fn History.span(self, start: Size, end: Size) -> History {
+  require start <= end < @versions.size
+
   schema = @schema.after(@versions[..start + 1].flat_map(version => version.changes)) catch _ {
     panic("each change was checked when it was read")
   }
 
-  History { schema, versions: [Version { name: from }] + @versions[start + 1..end + 1] }
+  first = Version { name: @versions[start].name }
+  History { schema, versions: [first] + @versions[start + 1..end + 1] }
 }
 
-fn History.position(self, name: Str) -> Int {
+pub fn History.position(self, name: Str) -> Size {
   @versions.find_where(version => version.name == name)
     else fail BadPair { message: "there's no version {name}" }
 }

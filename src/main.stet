@@ -11,6 +11,7 @@ import ./history { History }
 import ./parser
 import ./report
 import ./reverse { Reverse }
+import ./route { Route }
 
 // Compiles a history of format changes into direct converters for tracking events.
 type Command =
@@ -154,16 +155,13 @@ fn read_converter(file: cli.File) -> ConverterFile {
 }
 
 fn convert_events(file: ConverterFile, input: Input) {
-  forward = file.converter
-  match file.direction {
-    :forward =>
-      convert_lines(input, Layout(forward.source.fields.keys()), event => forward.convert(event))
-    :backward => {
-      backward = Reverse.of(forward)
-        else fail Failure { message: "this upgrade loses information, so it has no reverse" }
-      convert_lines(input, Layout(forward.formulas.keys()), event => backward.convert(event))
-    }
+  route: Route = match file.direction {
+    :forward => :forward(file.converter)
+    :backward => :backward(Reverse.of(file.converter)
+      else fail Failure { message: "this upgrade loses information, so it has no reverse" })
   }
+
+  convert_lines(input, Layout(route.fields()), event => route.convert(event))
 }
 
 fn replay_events(span: History, input: Input) {

@@ -67,16 +67,16 @@ table Line   | source: Str        | upgraded: Str | restored: Str {
   spaces     | " \t\r"            | ""            | ""
 }
 
-table Route | command: Str {
-  forward   | "convert out/1-to-2.json"
-  backward  | "convert out/2-to-1.json"
-  replay    | "replay recoded 1:2"
+table Way  | command: Str {
+  forward  | "convert out/1-to-2.json"
+  backward | "convert out/2-to-1.json"
+  replay   | "replay recoded 1:2"
 }
 
-fn check_lines(route: Route, lines: [Line]) {
+fn check_lines(way: Way, lines: [Line]) {
   var stdout = "", complaints = List<Text>()
   for index, line in lines {
-    written = if route is :backward { line.restored } else { line.upgraded }
+    written = if way is :backward { line.restored } else { line.upgraded }
     if not written.is_empty() {
       stdout.add("{written}\n")
     } else if line is not :empty | :spaces {
@@ -87,7 +87,7 @@ fn check_lines(route: Route, lines: [Line]) {
   refused = complaints.size
   if refused > 0 { complaints.push("upgrades: refused {refused} event") }
 
-  ran = run_command(route.command, input: lines.map(line => line.source).join("\n"))
+  ran = run_command(way.command, input: lines.map(line => line.source).join("\n"))
   expect ran.stdout == stdout
   expect ran.exit_code == if refused > 0 { 1 } else { 0 }
   expect ran.stderr.lines().size == complaints.size
@@ -100,7 +100,7 @@ test "in any mix of lines, each event is converted or else refused by its number
   with_tool(() => {
     write_file("recoded", recoded)
     expect run_command("compile recoded 1:2 --out out").exit_code == 0
-    for route in Route.all { check_lines(route, lines) }
+    for way in Way.all { check_lines(way, lines) }
   })
 }
 
