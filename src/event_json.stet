@@ -19,23 +19,31 @@ pub fn Layout.new(fields: [Text]) -> Layout {
 
 const any_depth = json.Options { max_depth: 10_000, keep_deeper_raw: true }
 
-pub fn decode(line: [u8], layout: Layout) -> Event {
+pub fn decode(line: [u8], layout: Layout) -> Event { read(parse(line), layout) }
+
+// The first half of decoding, which doesn't depend on the event's version.
+pub fn parse(line: [u8]) -> json.Doc {
   // These would all be read as U+FFFD, which would merge different texts.
   if json.has_lone_surrogate(line) {
     fail BadEvent { message: "a text has half of a surrogate pair" }
   }
 
   document = json.parse_with(line, any_depth) catch e { fail BadEvent { message: "{e}" } }
+  if document.root().value() is not :object(_) {
+    fail BadEvent { message: "an event has to be an object" }
+  }
+
+  document
+}
+
+pub fn read(document: json.Doc, layout: Layout) -> Event {
   var event = Event.new()
   decode_group(document.root(), "", layout, edit event)
   event
 }
 
 fn decode_group(node: json.Node, group: Str, layout: Layout, edit event: Event) {
-  :object(members) = node.value() else {
-    subject = if group.is_empty() { "an event" } else { group }
-    fail BadEvent { message: "{subject} has to be an object" }
-  }
+  :object(members) = node.value() else fail BadEvent { message: "{group} has to be an object" }
 
   for member in members {
     name: Text = if group.is_empty() { member.name } else { "{group}.{member.name}" }

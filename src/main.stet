@@ -7,18 +7,21 @@ import ./converter { compile }
 import ./converter_file { ConverterFile }
 import ./event { BadEvent, Event }
 import ./event_json { Layout }
+import ./feed { Feed }
 import ./history { History }
 import ./parser
 import ./report
 import ./reverse { Reverse }
 import ./route { Route }
+import ./stamp { Stamp }
 
 // Compiles a history of format changes into direct converters for tracking events.
 type Command =
-  | compile(history: cli.File, pairs: Pairs, Output)  // write converters for each pair OLD:NEW
-  | report(history: cli.File, pairs: Pairs)           // print what survives, merges or disappears
-  | convert(converter: cli.File, Input)               // run events through a converter
-  | replay(history: cli.File, pair: Text, Input)      // upgrade events one change at a time
+  | compile(history: cli.File, pairs: Pairs, Output)    // write converters for each pair OLD:NEW
+  | report(history: cli.File, pairs: Pairs)             // print what survives, merges or disappears
+  | convert(converter: cli.File, Input)                 // run events through a converter
+  | replay(history: cli.File, pair: Text, Input)        // upgrade events one change at a time
+  | feed(history: cli.File, target: Text, FeedOptions)  // bring a mixed feed to one version
 
 type Pairs = List<Text> where it.size > 0
 
@@ -30,9 +33,19 @@ data Input {
   events: cli.File?,  // JSON events, one on each line (default: standard input)
 }
 
+data FeedOptions {
+  events: cli.File?,  // JSON events, one on each line (default: standard input)
+  stamp: Text,        // the key in which each event says its version
+  unstamped: Text?,   // the version of events that have no stamp (default: refuse them)
+}
+
 Command is cli.Cli
 Output is cli.Cli { out as "--out FOLDER" }
 Input is cli.Cli { events as "EVENTS" }
+
+FeedOptions is cli.Cli {
+  events as "EVENTS", stamp as "--stamp NAME", unstamped as "--unstamped VERSION"
+}
 
 // A failure that ends the run.
 data Failure { exit_code: u8 = could_not_run, message: Text }
@@ -77,6 +90,7 @@ fn run(command: Command) {
     :report(file, pairs) => print_reports(read_spans(file, pairs))
     :convert(file, input) => convert_events(read_converter(file), input)
     :replay(file, pair, input) => replay_events(span_of(read_history(file), pair), input)
+    :feed(file, target, options) => feed_events(start_feed(file, target, options), options)
   }
 }
 
@@ -161,23 +175,39 @@ fn convert_events(file: ConverterFile, input: Input) {
       else fail Failure { message: "this upgrade loses information, so it has no reverse" })
   }
 
-  convert_lines(input, Layout(route.fields()), event => route.convert(event))
+  layout = Layout(route.fields())
+  convert_lines(input.events, line => route.convert(event_json.decode(line, layout)))
 }
 
 fn replay_events(span: History, input: Input) {
   changes = span.changes()
-  convert_lines(input, Layout(span.schema.fields.keys()), event => {
+  layout = Layout(span.schema.fields.keys())
+  convert_lines(input.events, line => {
+    event = event_json.decode(line, layout)
     span.schema.check(event)
     replay(changes, event)
   })
 }
 
+fn start_feed(file: cli.File, target: Str, options: FeedOptions) -> Feed {
+  whole = read_history(file)
+  stamp = Stamp(options.stamp, whole) catch bad {
+    fail Failure { message: "bad stamp: {bad.message}" }
+  }
+
+  Feed(whole, target, stamp, options.unstamped) catch bad { fail Failure { message: bad.message } }
+}
+
+fn feed_events(take feed: Feed, options: FeedOptions) {
+  convert_lines(options.events, line => feed.convert(line))
+}
+
 // One bad event doesn't hold up those after it, but it's reported and fails the run.
-fn convert_lines(input: Input, layout: Layout, convert: fn(Event) -> Event fails BadEvent) {
+fn convert_lines(events: cli.File?, convert: fn([u8]) -> Event fails BadEvent) {
   claim if succeeds { no_event_was_lost() }
 
   var refused = 0
-  io.with_stdout(write => { refused = handle_lines(input, layout, convert, write) })
+  io.with_stdout(write => { refused = handle_lines(events, convert, write) })
   if refused > 0 {
     fail Failure {
       exit_code: events_refused,
@@ -188,9 +218,8 @@ fn convert_lines(input: Input, layout: Layout, convert: fn(Event) -> Event fails
 
 // Returns the number of lines that were refused.
 fn handle_lines(
-  input: Input,
-  layout: Layout,
-  convert: fn(Event) -> Event fails BadEvent,
+  events: cli.File?,
+  convert: fn([u8]) -> Event fails BadEvent,
   write: fn([u8]) fails io.Error,
 ) -> Int {
   // The input is read to its end, and each line that isn't blank is either printed or refused.
@@ -213,14 +242,14 @@ fn handle_lines(
     result == refuse.calls.size and (result > 0 or no_event_was_lost())
   }
 
-  var reader = io.reader_or_stdin(input.events?.path()), line_number = 0, refused = 0
+  var reader = io.reader_or_stdin(events?.path()), line_number = 0, refused = 0
   while reader.read_line() is some(line) {
     invariant line_number == io.Reader.read_line.calls.size and refused == refuse.calls.size
     invariant refused > 0 or convert_line never failed
 
     line_number += 1
     if line.trim().is_empty() { continue }
-    converted = convert_line(line, layout, convert) catch bad {
+    converted = convert_line(line, convert) catch bad {
       refuse(line_number, bad)
       refused += 1
       continue
@@ -232,9 +261,8 @@ fn handle_lines(
   refused
 }
 
-fn convert_line(line: [u8], layout: Layout, convert: fn(Event) -> Event fails BadEvent) -> Event {
-  convert(event_json.decode(line, layout))
-}
+// The claims above can't name a parameter's calls, so they name this function's.
+fn convert_line(line: [u8], convert: fn([u8]) -> Event fails BadEvent) -> Event { convert(line) }
 
 fn print_event(event: Event, write: fn([u8]) fails io.Error) {
   write(event_json.encode(event) + "\n")

@@ -3,6 +3,7 @@ import server/scenarios { CommandResult, check_concurrent, read_file, run_comman
 
 const parcel_history: Str = embed "../examples/parcel.history"
 const v1_events: Str = embed "../examples/v1.jsonl"
+const mixed_events: Str = embed "../examples/mixed.jsonl"
 
 const v6_events: Text = `{"grams":1250,"operator":"in_house","parcel":"P1",`
   + `"scan":{"at":"08:15","country":"DE","depot":"HAM"},"service":"standard","status":"in_transit"}`
@@ -249,5 +250,127 @@ test "the history isn't overwritten by its own report" with scenarios {
     expect run_command("compile 1-to-2.txt 1:2 --out .")
       == stopped("writing 1-to-2.txt would replace the history")
     expect read_file("1-to-2.txt") == lossless
+  })
+}
+
+fn text_of(lines: [Text]) -> Text { lines.map(line => "{line}\n").join("") }
+
+test "feed brings each event to the target, and changes nothing the second time" with scenarios {
+  printed = text_of([
+    `{"grams":1250,"operator":"in_house","parcel":"P1","scan":{"at":"08:15","country":"DE",`
+      + `"depot":"HAM"},"service":"standard","status":"in_transit","v":"6"}`,
+    `{"operator":"Velo","parcel":"P2","scan":{"at":"08:20","country":"NL"},`
+      + `"service":"express","status":"held_at_customs","v":"6"}`,
+    `{"operator":"in_house","parcel":"P1","scan":{"at":"10:00","country":"FR","depot":"LYS"},`
+      + `"service":"express","status":"out_for_delivery","v":"6"}`,
+    `{"operator":"in_house","parcel":"P3","scan":{"at":"10:05","country":"BE"},`
+      + `"service":"standard","status":"held_at_customs","v":"6"}`,
+    `{"operator":"in_house","parcel":"P1","scan":{"at":"11:30","country":"FR","depot":"LYS/2"},`
+      + `"service":"standard","status":"delivered","v":"6"}`,
+  ])
+
+  with_tool(() => {
+    for input in [mixed_events, printed[..]] {
+      expect run_command("feed parcel 6 --stamp v", input) == CommandResult { stdout: printed }
+    }
+  })
+}
+
+test "feed takes a newer event back, unless that would lose something" with scenarios {
+  input = text_of([
+    `{"meta":{"v":3},"parcel":"P1","scan":{"at":"10:00","country":"FR","depot":"LYS"},`
+      + `"service":"standard","status":"OFD"}`,
+    `{"meta":{"v":3},"parcel":"P2","scan":{"at":"10:01","country":"FR"},`
+      + `"service":"express","status":"OFD"}`,
+    `{"meta":{"v":4},"parcel":"P3","scan":{"at":"10:02","country":"FR"},`
+      + `"service":"standard","status":"delivered","operator":"Bo"}`,
+    `{"meta":{"v":1},"id":"P4","ts":"10:03","loc":"NL","st":21}`,
+    `{"meta":{"v":2,"by":"x"},"parcel":"P5","ts":"10:04","loc":"NL","status":"PU"}`,
+    `{"meta":{"v":2},"parcel":"P6","ts":"10:05","loc":"NL","status":"PU"}`,
+  ])
+
+  with_tool(() => {
+    expect run_command("feed parcel 2 --stamp meta.v", input) == CommandResult {
+      exit_code: 1,
+      stdout: text_of([
+        `{"loc":"FR/LYS","meta":{"v":"2"},"parcel":"P1","status":"OFD","ts":"10:00"}`,
+        `{"loc":"NL","meta":{"v":"2"},"parcel":"P4","status":"DEP","ts":"10:03"}`,
+        `{"loc":"NL","meta":{"v":"2"},"parcel":"P6","status":"PU","ts":"10:05"}`,
+      ]),
+      stderr: """
+        upgrades: line 2: the older version can't say that service is "express"
+        upgrades: line 3: there's no way back from version 4 to 2, since information is lost
+        upgrades: line 5: this version has no field "meta.by"
+        upgrades: refused 3 events
+
+        """,
+    }
+  })
+}
+
+test "a stamp may share a group, and --unstamped is only for events that have none" with scenarios {
+  input = text_of([
+    `{"id":"P1","ts":"08:15","loc":"DE/HAM","st":10}`,
+    `{"scan":{"by":2},"parcel":"P2","ts":"08:16","loc":"NL","status":"ARR"}`,
+    `{"parcel":"P3","ts":"08:17","loc":"NL","status":"ARR"}`,
+    `{"scan":{"by":null},"id":"P4","ts":"08:18","loc":"NL","st":10}`,
+    `{"parcel":"P5","scan":{"by":3,"at":"08:19","country":"BE"},"service":"express","status":"DL"}`,
+  ])
+
+  with_tool(() => {
+    expect run_command("feed parcel 3 --stamp scan.by --unstamped 1", input) == CommandResult {
+      exit_code: 1,
+      stdout: text_of([
+        `{"parcel":"P1","scan":{"at":"08:15","by":"3","country":"DE","depot":"HAM"},`
+          + `"service":"standard","status":"PU"}`,
+        `{"parcel":"P2","scan":{"at":"08:16","by":"3","country":"NL"},`
+          + `"service":"standard","status":"ARR"}`,
+        `{"parcel":"P5","scan":{"at":"08:19","by":"3","country":"BE"},`
+          + `"service":"express","status":"DL"}`,
+      ]),
+      stderr: """
+        upgrades: line 3: this version has no field "parcel"
+        upgrades: line 4: the stamp scan.by can't be null
+        upgrades: refused 2 events
+
+        """,
+    }
+  })
+}
+
+const reordered = """
+  version 9.1  field a codes "x", "y"
+  version 10  map a "x" => "y"  "y" => "x"
+  version 2  rename a to b
+  """
+
+test "feed goes by the order of the history, and not of the versions' names" with scenarios {
+  input =
+    text_of([`{"v":9.1,"a":"x"}`, `{"v":10,"a":"x"}`, `{"v":2,"b":"y"}`, `{"a":"y","v":"10"}`])
+  (x, y) = (`{"a":"x","v":"10"}`, `{"a":"y","v":"10"}`)
+  with_tool(() => {
+    write_file("history", reordered)
+    expect run_command("feed history 10 --stamp v", input)
+      == CommandResult { stdout: text_of([y, x, y, y]) }
+  })
+}
+
+// Runs that can't start, after `feed`, and what each says.
+table BadStart | arguments: Str                          | message: Str {
+  history      | "v1 1 v1 --stamp v"                     | "v1:1:1: expected `version`"
+  events       | "parcel 1 x --stamp v"                  | `"x": no such file or folder`
+  folder       | "parcel 1 . --stamp v"                  | `".": it's a folder`
+  target       | "parcel 7 v1 --stamp v"                 | "there's no version 7"
+  version      | "parcel 1 v1 --stamp v --unstamped 1.0" | "there's no version 1.0"
+  no_name      | "parcel 1 v1 --stamp v."                | `bad stamp: no field could have the name "v."`
+  in_use       | "parcel 1 --stamp service"              | "bad stamp: in version 3, there's already a field named service"
+}
+
+test "a feed that can't start prints no event" with scenarios {
+  input = `{"service":1,"id":"P1","ts":"08:15","loc":"DE","st":10}`
+  with_tool(() => {
+    for start in BadStart.all {
+      expect run_command("feed {start.arguments}", input) == stopped(start.message)
+    }
   })
 }

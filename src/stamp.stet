@@ -30,6 +30,8 @@ pub fn Stamp.new(name: Str, history: History) -> Stamp {
 
 // Returns the name of the version that the event is stamped with, or none if it has no stamp.
 pub fn Stamp.version_in(self, event: json.Node) -> Str? {
+  from event
+
   var node = event
   for key in @name.split('.') { node = try node.get(key) }
 

@@ -1,0 +1,62 @@
+// Brings events of any version to one target version, by what each one's stamp says.
+import json
+import ./event { BadEvent, Event }
+import ./event_json { Layout }
+import ./history { BadPair, History }
+import ./route { Route }
+import ./stamp { Stamp }
+
+pub type Feed {
+  history: History,
+  target: Size,
+  stamp: Stamp,
+  unstamped: Text?,
+  // A version is compiled when its first event arrives. It has none if it can't reach the target.
+  lanes: Map<Text, Lane?> = Map(),
+} where target < history.versions.size
+
+// How one version's events are read and converted. Only an event that has the stamp may have the
+// groups that are there just to hold it.
+type Lane { route: Route, with_stamp: Layout, without_stamp: Layout }
+
+pub fn Feed.new(take history: History, target: Str, take stamp: Stamp, unstamped: Str?) -> Feed {
+  at = history.position(target)
+  if unstamped is some(version) { _ = history.position(version) }
+  Feed { history, target: at, stamp, unstamped }
+}
+
+// Returns the line's event in the target version, stamped with that version's name.
+pub fn Feed.convert(edit self, line: [u8]) -> Event {
+  document = event_json.parse(line)
+  stamped = @stamp.version_in(document.root())
+  version: Text = stamped
+    else @unstamped
+    else fail BadEvent { message: "the stamp {@stamp.name} is missing" }
+  @prepare(version)
+
+  target = @history.versions[@target].name
+  some(lane) = @lanes[version] else fail BadEvent {
+    message: "there's no way back from version {version} to {target}, since information is lost",
+  }
+
+  var event =
+    event_json.read(document, if stamped is none { lane.without_stamp } else { lane.with_stamp })
+  event.set(@stamp.name, :missing)
+  var converted = lane.route.convert(event)
+  converted.set(@stamp.name, :text(target))
+  converted
+}
+
+fn Feed.prepare(edit self, version: Str) {
+  if @lanes.has(version) { return }
+  from = @history.position(version) catch _ {
+    fail BadEvent { message: "there's no version {json.quote(version)}" }
+  }
+
+  @lanes[version] = Route.of(@history, from, @target).map(route => Lane(route, @stamp))
+}
+
+fn Lane.new(take route: Route, stamp: Stamp) -> Lane {
+  fields = route.fields()
+  Lane { route, with_stamp: Layout(fields + [stamp.name]), without_stamp: Layout(fields) }
+}

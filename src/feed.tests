@@ -1,0 +1,40 @@
+import ./parser
+
+fn feed_of(text: Str, target: Str, stamp: Str, unstamped: Str? = none) -> Feed {
+  history = parser.parse(text)
+  Feed(history, target, Stamp(stamp, history), unstamped)
+}
+
+fn fed(edit feed: Feed, line: Str) -> Text {
+  event_json.encode(feed.convert(line)) catch bad { bad.message }
+}
+
+test "a history of one version checks each event, and prints it in the usual form" {
+  var feed = feed_of("version 1  field a text  field z optional any", "1", "v")
+  expect fed(edit feed, `{"z":[1, 2], "v":1, "a":"\u0078"}`) == `{"a":"x","v":"1","z":[1,2]}`
+  expect fed(edit feed, `{"v":1,"a":1}`) == "a can't be 1"
+}
+
+test "a version is never guessed" {
+  var feed = feed_of("version 3  field a text  version null", "3", "v")
+  expect fed(edit feed, `{"a":"x"}`) == "the stamp v is missing"
+  expect fed(edit feed, `{"v":3.0,"a":"x"}`) == `there's no version "3.0"`
+  expect fed(edit feed, `{"v":"","a":"x"}`) == `there's no version ""`
+  expect fed(edit feed, `{"v":null,"a":"x"}`) == "the stamp v can't be null"
+  expect fed(edit feed, `{"v":"null","a":"x"}`) == `{"a":"x","v":"3"}`
+}
+
+test "a group only goes if the stamp leaves it empty" {
+  var feed = feed_of("version 1  field a text", "1", "g.h.v", unstamped: "1")
+  expect fed(edit feed, each(`{"a":"x"}`, `{"a":"x","g":{"h":{"v":1}}}`))
+    == `{"a":"x","g":{"h":{"v":"1"}}}`
+  expect fed(edit feed, `{"a":"x","g":{"h":{"v":1},"k":{}}}`) == `this version has no field "g.k"`
+  expect fed(edit feed, `{"a":"x","g":{"h":{}}}`) == `this version has no field "g"`
+  expect fed(edit feed, `{"a":"x","g.h.v":1}`) == `the key "g.h.v" has a dot in it`
+}
+
+test "only the versions that are met get compiled" {
+  var feed = feed_of("version 1  field a text  version 2  version 3  version 4", "3", "v")
+  for version in ["4", "1", "9", "4"] { _ = fed(edit feed, `{"a":"x","v":` + version + "}") }
+  expect feed.lanes.keys() == ["4", "1"]
+}
