@@ -42,4 +42,5 @@
 - A line counts under `no version` if its stamp names no version, if it has none and there's no `--unstamped`, or if it can't be read as a JSON object, which includes repeating a key and having half a surrogate pair.
 - The counts are the last lines on standard error, after the total of refused events, and have no `upgrades:` before them. A run that ends with 2 prints none.
 - A refused line keeps its CR LF in the rejects, and the first line keeps its byte-order mark.
-- The rejects file is replaced in one step, after the last event has been printed, so a run that stops partway leaves it as it was. It can't be the file that standard input is redirected from.
+- The rejects file is replaced in one step, after the last event has been printed, so a run that stops partway leaves it as it was. A pipe or a terminal is written as the run goes.
+- The rejects file can't be one that standard input or standard output is redirected from or to, since it would replace the events or the converted ones.

@@ -1,7 +1,7 @@
 // The `upgrades` command. This is the only module that uses files or streams.
 import cli
 import io
-import system
+import system { Stdin }
 import ./change { replay }
 import ./converter { compile }
 import ./converter_file { ConverterFile }
@@ -34,9 +34,10 @@ data Input {
 }
 
 data FeedOptions {
-  events: cli.File?,  // JSON events, one on each line (default: standard input)
-  stamp: Text,        // the key in which each event says its version
-  unstamped: Text?,   // the version of events that have no stamp (default: refuse them)
+  events: cli.File?,   // JSON events, one on each line (default: standard input)
+  stamp: Text,         // the key in which each event says its version
+  unstamped: Text?,    // the version of events that have no stamp (default: refuse them)
+  rejects: cli.File?,  // the file to replace with the refused lines
 }
 
 Command is cli.Cli
@@ -44,7 +45,10 @@ Output is cli.Cli { out as "--out FOLDER" }
 Input is cli.Cli { events as "EVENTS" }
 
 FeedOptions is cli.Cli {
-  events as "EVENTS", stamp as "--stamp NAME", unstamped as "--unstamped VERSION"
+  events as "EVENTS",
+  stamp as "--stamp NAME",
+  unstamped as "--unstamped VERSION",
+  rejects as "--rejects FILE"
 }
 
 // A failure that ends the run.
@@ -54,7 +58,7 @@ const events_refused: u8 = 1
 const could_not_run: u8 = 2
 
 spec fn no_event_was_lost() -> Bool {
-  io.Reader.read_line never failed and convert_line never failed and print_event never failed
+  io.Reader.read_until never failed and convert_line never failed and print_event never failed
 }
 
 spec fn nothing_was_printed() -> Bool {
@@ -90,7 +94,7 @@ fn run(command: Command) {
     :report(file, pairs) => print_reports(read_spans(file, pairs))
     :convert(file, input) => convert_events(read_converter(file), input)
     :replay(file, pair, input) => replay_events(span_of(read_history(file), pair), input)
-    :feed(file, target, options) => feed_events(start_feed(file, target, options), options)
+    :feed(file, target, options) => feed_events(file, target, options)
   }
 }
 
@@ -176,13 +180,17 @@ fn convert_events(file: ConverterFile, input: Input) {
   }
 
   layout = Layout(route.fields())
-  convert_lines(input.events, line => route.convert(event_json.decode(line, layout)))
+  convert_lines(
+    input.events,
+    rejects: none,
+    convert: line => route.convert(event_json.decode(line, layout)),
+  )
 }
 
 fn replay_events(span: History, input: Input) {
   changes = span.changes()
   layout = Layout(span.schema.fields.keys())
-  convert_lines(input.events, line => {
+  convert_lines(input.events, rejects: none, convert: line => {
     event = event_json.decode(line, layout)
     span.schema.check(event)
     replay(changes, event)
@@ -198,16 +206,43 @@ fn start_feed(file: cli.File, target: Str, options: FeedOptions) -> Feed {
   Feed(whole, target, stamp, options.unstamped) catch bad { fail Failure { message: bad.message } }
 }
 
-fn feed_events(take feed: Feed, options: FeedOptions) {
-  convert_lines(options.events, line => feed.convert(line))
+fn feed_events(file: cli.File, target: Str, options: FeedOptions) {
+  var feed = start_feed(file, target, options)
+  if options.rejects is some(rejects) { check_rejects(rejects, file, options.events) }
+  convert_lines(options.events, options.rejects, line => feed.convert(line))
+}
+
+// The rejects mustn't take the place of another of the run's files, under any name.
+fn check_rejects(rejects: cli.File, history_file: cli.File, events: cli.File?) {
+  replaced = io.stat(rejects.path()) else return
+  others = [
+    ("history", io.stat(history_file.path())),
+    ("events", stat_of_events(events)),
+    // A pipe or a terminal isn't replaced, so the output may share it.
+    ("output", if replaced.kind is :file { io.stat("/dev/stdout") } else { none }),
+  ]
+  for (what, other) in others {
+    if other is some(found) and found.is_same_file(replaced) {
+      fail Failure { message: "writing {rejects} would replace the {what}" }
+    }
+  }
+}
+
+// Standard input may be redirected from a file.
+fn stat_of_events(events: cli.File?) -> io.Stat? {
+  if events is some(file) { return io.stat(file.path()) }
+  if Stdin.stat_file() is :ok(found) { found } else { none }
 }
 
 // One bad event doesn't hold up those after it, but it's reported and fails the run.
-fn convert_lines(events: cli.File?, convert: fn([u8]) -> Event fails BadEvent) {
+fn convert_lines(events: cli.File?, rejects: cli.File?, convert: fn([u8]) -> Event fails BadEvent) {
   claim if succeeds { no_event_was_lost() }
 
-  var refused = 0
-  io.with_stdout(write => { refused = handle_lines(events, convert, write) })
+  var reader = io.reader_or_stdin(events?.path()), refused = 0
+  with_rejects(rejects, reject => {
+    io.with_stdout(write => { refused = handle_lines(edit reader, convert, write, reject) })
+  })
+
   if refused > 0 {
     fail Failure {
       exit_code: events_refused,
@@ -216,41 +251,54 @@ fn convert_lines(events: cli.File?, convert: fn([u8]) -> Event fails BadEvent) {
   }
 }
 
+// The file is only replaced if `fill` succeeds. With no file, the lines are dropped.
+fn with_rejects(rejects: cli.File?, fill: fn(fn([u8]) fails io.Error) fails io.Error) {
+  if rejects is some(file) {
+    io.save_or_print(file.path(), fill)
+  } else {
+    fill(_ => {})
+  }
+}
+
 // Returns the number of lines that were refused.
 fn handle_lines(
-  events: cli.File?,
+  edit reader: io.Reader,
   convert: fn([u8]) -> Event fails BadEvent,
   write: fn([u8]) fails io.Error,
+  reject: fn([u8]) fails io.Error,
 ) -> Int {
   // The input is read to its end, and each line that isn't blank is either printed or refused.
   claim if succeeds {
-    last io.Reader.read_line returned none
+    last io.Reader.read_until returned none
       and print_event.calls.size + refuse.calls.size == convert_line.calls.size
   }
 
-  claim after io.Reader.read_line returned some(line) {
-    line.trim().is_empty() or convert_line(line) called
+  claim after io.Reader.read_until returned some(line) {
+    [true, false].any(is_first => contents_of(line, is_first).trim().is_empty())
+      or convert_line(contents_of(line, true)) called
+      or convert_line(contents_of(line, false)) called
   }
 
   // What's printed is that line's converted event, and a refusal has that line's number.
   claim before print_event(event, _) { last convert_line returned made and identical(made, event) }
-  claim before refuse(number, _) {
-    number == io.Reader.read_line.calls.size and not last convert_line returned _
+  claim before refuse(number, _, _, _) {
+    number == io.Reader.read_until.calls.size and not last convert_line returned _
   }
 
   claim if succeeds {
     result == refuse.calls.size and (result > 0 or no_event_was_lost())
   }
 
-  var reader = io.reader_or_stdin(events?.path()), line_number = 0, refused = 0
-  while reader.read_line() is some(line) {
-    invariant line_number == io.Reader.read_line.calls.size and refused == refuse.calls.size
+  var line_number = 0, refused = 0
+  while reader.read_until('\n') is some(line) {
+    invariant line_number == io.Reader.read_until.calls.size and refused == refuse.calls.size
     invariant refused > 0 or convert_line never failed
 
     line_number += 1
-    if line.trim().is_empty() { continue }
-    converted = convert_line(line, convert) catch bad {
-      refuse(line_number, bad)
+    contents = contents_of(line, is_first: line_number == 1)
+    if contents.trim().is_empty() { continue }
+    converted = convert_line(contents, convert) catch bad {
+      refuse(line_number, line, bad, reject)
       refused += 1
       continue
     }
@@ -261,6 +309,12 @@ fn handle_lines(
   refused
 }
 
+// Lines are read with their CR and any byte-order mark, since the rejects have to keep those.
+fn contents_of(line: [u8], is_first: Bool) -> [u8] {
+  contents = line.strip_suffix("\r") else line
+  if is_first { contents.strip_prefix("\u{feff}") else contents } else { contents }
+}
+
 // The claims above can't name a parameter's calls, so they name this function's.
 fn convert_line(line: [u8], convert: fn([u8]) -> Event fails BadEvent) -> Event { convert(line) }
 
@@ -268,4 +322,7 @@ fn print_event(event: Event, write: fn([u8]) fails io.Error) {
   write(event_json.encode(event) + "\n")
 }
 
-fn refuse(line_number: Int, bad: BadEvent) { complain("line {line_number}: {bad.message}") }
+fn refuse(line_number: Int, line: [u8], bad: BadEvent, reject: fn([u8]) fails io.Error) {
+  complain("line {line_number}: {bad.message}")
+  reject(concat([line, "\n"]))
+}

@@ -1,5 +1,7 @@
 // These tests run the real main on a simulated machine.
-import server/scenarios { CommandResult, check_concurrent, read_file, run_command, write_file }
+import server/scenarios {
+  CommandResult, check_concurrent, read_file, read_file_bytes, run_command, write_file,
+}
 
 const parcel_history: Str = embed "../examples/parcel.history"
 const v1_events: Str = embed "../examples/v1.jsonl"
@@ -366,11 +368,96 @@ table BadStart | arguments: Str                          | message: Str {
   in_use       | "parcel 1 --stamp service"              | "bad stamp: in version 3, there's already a field named service"
 }
 
-test "a feed that can't start prints no event" with scenarios {
+test "a feed that can't start prints no event, and leaves the rejects alone" with scenarios {
   input = `{"service":1,"id":"P1","ts":"08:15","loc":"DE","st":10}`
   with_tool(() => {
+    write_file("bad", "earlier")
     for start in BadStart.all {
-      expect run_command("feed {start.arguments}", input) == stopped(start.message)
+      for option in ["", "--rejects bad", "--rejects new"] {
+        expect run_command("feed {start.arguments} {option}", input) == stopped(start.message)
+      }
     }
+
+    expect read_file("bad") == "earlier" and read_file("new") is none
+  })
+}
+
+test "the rejects can't replace the history or the events, or go where they can't be written"
+    with scenarios {
+  command = "feed parcel 2 v1 --stamp v --unstamped 1 --rejects"
+  with_tool(() => {
+    expect run_command("{command} ./parcel")
+      == stopped("writing ./parcel would replace the history")
+    expect run_command("{command} ./v1") == stopped("writing ./v1 would replace the events")
+    expect run_command("{command} x/bad") == stopped(`"x/bad": no such file or folder`)
+    expect read_file("parcel") == parcel_history and read_file("v1") == v1_events
+  })
+}
+
+const day: List<Text> = [
+  `{"v":1.0,"id":"P1","ts":"08:15","loc":"DE","st":10}`,
+  `{"v":1,"id":"P2","ts":"08:16","loc":"DE","st":10}`,
+  "",
+  `{"v":7,"id":"P3","ts":"08:17","loc":"DE","st":10}`,
+  `{"v":1,"id":"P4","ts":"08:18","loc":"DE","st":99}`,
+  "scanner restarted",
+  `{ "id": "P5", "ts": "08:19", "loc": "DE", "st": 40 }`,
+]
+
+test "refused lines are kept, and can be fed again" with scenarios {
+  with_tool(() => {
+    write_file("day", day.join("\n"))
+    first = run_command("feed parcel 2 day --stamp v --rejects bad")
+    expect first.exit_code == 1
+    expect first.stdout
+      == text_of([`{"loc":"DE","parcel":"P2","status":"PU","ts":"08:16","v":"2"}`])
+    expect read_file("bad") == text_of(day[..1] + day[3..])
+
+    expect run_command("feed parcel 2 bad --stamp v --unstamped 1 --rejects ./bad")
+      == stopped("writing ./bad would replace the events")
+
+    second = run_command("feed parcel 2 bad --stamp v --unstamped 1")
+    expect second.exit_code == 1
+    expect second.stdout
+      == text_of([`{"loc":"DE","parcel":"P5","status":"DL","ts":"08:19","v":"2"}`])
+  })
+}
+
+test "the rejects have each refused line byte for byte, and nothing older" with scenarios {
+  good = `{"a":"x","v":"10"}` + "\n"
+  (marked, broken) = ("\u{feff}\{} \r\n", concat(["\t", [0xff, 0], "\r\r\n"]))
+  with_tool(() => {
+    write_file("history", reordered)
+    command = "feed history 10 --stamp v --rejects bad"
+    ran = run_command(command, concat([marked, good, " \r\n", broken, "last\r"]))
+    expect ran.exit_code == 1 and ran.stdout == good
+    expect read_file_bytes("bad") == concat([marked, broken, "last\r\n"])
+
+    expect run_command(command, "\u{feff}\r\n{good}") == CommandResult { stdout: good }
+    expect read_file("bad") == ""
+  })
+}
+
+test "whatever fails, the rejects are the old ones or all the new ones" with scenarios {
+  with_tool(() => {
+    write_file("day", day.join("\n"))
+    write_file("bad", "earlier")
+    simulate(() => {
+      ran = run_command("feed parcel 2 day --stamp v --rejects bad")
+      expect ran.exit_code != 0
+      if ran.exit_code == 1 { expect read_file("bad") == text_of(day[..1] + day[3..]) }
+    })
+
+    expect read_file("bad") == "earlier" or read_file("bad") == text_of(day[..1] + day[3..])
+  })
+}
+
+test "two feeds with one rejects file act as if one ran after the other" with scenarios {
+  with_tool(() => {
+    write_file("day", day.join("\n"))
+    check_concurrent(
+      "feed parcel 2 day --stamp v --rejects bad",
+      "feed parcel 2 v1 --stamp v --rejects bad",
+    )
   })
 }

@@ -45,3 +45,27 @@ code=0
 "$PROGRAM" compile history 1:2 --out unread >&3 2> errors || code=$?
 diff -r out unread
 [ "$code" = 2 ]
+
+# `feed` doesn't replace a file that it reads or prints to, whatever that's called.
+feed() { "$PROGRAM" feed history 2 --stamp v --unstamped 1 "$@"; }
+check_stops() {
+  code=0
+  feed "$@" 2> errors || code=$?
+  [ "$code" = 2 ]
+}
+cat v1 v2 > mixed
+ln -s mixed linked
+ln history hard_linked
+check_stops mixed --rejects linked
+check_stops mixed --rejects hard_linked
+check_stops --rejects mixed < mixed
+check_stops mixed --rejects printed > printed
+cat v1 v2 | cmp - mixed
+
+# Its rejects may go to a pipe. If they or the events can't be written, the run fails.
+feed mixed --rejects /dev/fd/4 4>&1 > /dev/null 2> errors | cmp - v2
+if [ -c /dev/full ]; then
+  check_stops mixed --rejects /dev/full > /dev/null
+  check_stops mixed --rejects v1 > /dev/full
+  grep -q loc v1
+fi
