@@ -13,11 +13,15 @@ pub type Feed {
   unstamped: Text?,
   // A version is compiled when its first event arrives. It has none if it can't reach the target.
   lanes: Map<Text, Lane?> = Map(),
+  tallies: Map<Text, Tally> = Map(),
+  lines: Int = 0,  // This includes those whose version couldn't be told.
 } where target < history.versions.size
 
 // How one version's events are read and converted. Only an event that has the stamp may have the
 // groups that are there just to hold it.
 type Lane { route: Route, with_stamp: Layout, without_stamp: Layout }
+
+type Tally { met: Int = 0, converted: Int = 0 }
 
 pub fn Feed.new(take history: History, target: Str, take stamp: Stamp, unstamped: Str?) -> Feed {
   at = history.position(target)
@@ -27,12 +31,15 @@ pub fn Feed.new(take history: History, target: Str, take stamp: Stamp, unstamped
 
 // Returns the line's event in the target version, stamped with that version's name.
 pub fn Feed.convert(edit self, line: [u8]) -> Event {
+  @lines += 1
   document = event_json.parse(line)
   stamped = @stamp.version_in(document.root())
   version: Text = stamped
     else @unstamped
     else fail BadEvent { message: "the stamp {@stamp.name} is missing" }
   @prepare(version)
+  edit tally = @tallies.get_or_insert(version, Tally {})
+  tally.met += 1
 
   target = @history.versions[@target].name
   some(lane) = @lanes[version] else fail BadEvent {
@@ -44,7 +51,21 @@ pub fn Feed.convert(edit self, line: [u8]) -> Event {
   event.set(@stamp.name, :missing)
   var converted = lane.route.convert(event)
   converted.set(@stamp.name, :text(target))
+  tally.converted += 1
   converted
+}
+
+// Says what has become of each version's events so far, in the order of the history.
+pub fn Feed.counts(self) -> List<Text> {
+  var counts = List<Text>(), untold = @lines
+  for version in @history.versions {
+    Tally { met, converted } = @tallies.get(version.name) else continue
+    counts.push("version {version.name}: {converted} converted, {met - converted} refused")
+    untold -= met
+  }
+
+  if untold > 0 { counts.push("no version: {untold} refused") }
+  counts
 }
 
 fn Feed.prepare(edit self, version: Str) {

@@ -38,3 +38,14 @@ test "only the versions that are met get compiled" {
   for version in ["4", "1", "9", "4"] { _ = fed(edit feed, `{"a":"x","v":` + version + "}") }
   expect feed.lanes.keys() == ["4", "1"]
 }
+
+test "a line only counts under the unstamped version if it's an event with no stamp" {
+  var feed = feed_of("version 1  field a text  version 2", "2", "v", unstamped: "1")
+  expect feed.counts().is_empty()
+
+  unstamped = [`{"a":"x"}`, `{}`]
+  untold = [`{"v":null}`, `{"v":3}`, `[]`, `{"v":1`, `{"v":1,"v":2}`, `{"v":1,"a":"\ud800"}`]
+  for line in untold { _ = fed(edit feed, line) }
+  for line in unstamped { _ = fed(edit feed, line) }
+  expect feed.counts() == ["version 1: 1 converted, 1 refused", "no version: 6 refused"]
+}

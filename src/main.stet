@@ -38,6 +38,7 @@ data FeedOptions {
   stamp: Text,         // the key in which each event says its version
   unstamped: Text?,    // the version of events that have no stamp (default: refuse them)
   rejects: cli.File?,  // the file to replace with the refused lines
+  counts: Bool,        // end with each version's numbers of converted and refused events
 }
 
 Command is cli.Cli
@@ -52,7 +53,7 @@ FeedOptions is cli.Cli {
 }
 
 // A failure that ends the run.
-data Failure { exit_code: u8 = could_not_run, message: Text }
+data Failure { message: Text }
 
 const events_refused: u8 = 1
 const could_not_run: u8 = 2
@@ -74,28 +75,28 @@ fn main() -> u8 {
 
   command = cli.read<Command>("upgrades") catch e { return cli.report(e) }
   run(command) catch e {
-    failure = match e {
-      Failure(own) => own
-      io.Error(reason) => Failure { message: "{reason}" }
-    }
+    complain(match e {
+      Failure(own) => own.message
+      io.Error(reason) => "{reason}"
+    })
 
-    complain(failure.message)
-    return failure.exit_code
+    could_not_run
   }
-
-  0
 }
 
 fn complain(message: Str) { io.print_error("upgrades: {system.unquoted_line(message)}") }
 
-fn run(command: Command) {
+// Returns the exit code.
+fn run(command: Command) -> u8 {
   match command {
     :compile(file, pairs, output) => emit(file, pairs, output.out.path())
     :report(file, pairs) => print_reports(read_spans(file, pairs))
-    :convert(file, input) => convert_events(read_converter(file), input)
-    :replay(file, pair, input) => replay_events(span_of(read_history(file), pair), input)
-    :feed(file, target, options) => feed_events(file, target, options)
+    :convert(file, input) => return convert_events(read_converter(file), input)
+    :replay(file, pair, input) => return replay_events(span_of(read_history(file), pair), input)
+    :feed(file, target, options) => return feed_events(file, target, options)
   }
+
+  0
 }
 
 fn read_history(file: cli.File) -> History {
@@ -172,7 +173,7 @@ fn read_converter(file: cli.File) -> ConverterFile {
   }
 }
 
-fn convert_events(file: ConverterFile, input: Input) {
+fn convert_events(file: ConverterFile, input: Input) -> u8 {
   route: Route = match file.direction {
     :forward => :forward(file.converter)
     :backward => :backward(Reverse.of(file.converter)
@@ -187,7 +188,7 @@ fn convert_events(file: ConverterFile, input: Input) {
   )
 }
 
-fn replay_events(span: History, input: Input) {
+fn replay_events(span: History, input: Input) -> u8 {
   changes = span.changes()
   layout = Layout(span.schema.fields.keys())
   convert_lines(input.events, rejects: none, convert: line => {
@@ -206,10 +207,15 @@ fn start_feed(file: cli.File, target: Str, options: FeedOptions) -> Feed {
   Feed(whole, target, stamp, options.unstamped) catch bad { fail Failure { message: bad.message } }
 }
 
-fn feed_events(file: cli.File, target: Str, options: FeedOptions) {
+fn feed_events(file: cli.File, target: Str, options: FeedOptions) -> u8 {
   var feed = start_feed(file, target, options)
   if options.rejects is some(rejects) { check_rejects(rejects, file, options.events) }
-  convert_lines(options.events, options.rejects, line => feed.convert(line))
+  exit_code = convert_lines(options.events, options.rejects, line => feed.convert(line))
+  if options.counts {
+    for line in feed.counts() { io.print_error(line) }
+  }
+
+  exit_code
 }
 
 // The rejects mustn't take the place of another of the run's files, under any name.
@@ -234,21 +240,23 @@ fn stat_of_events(events: cli.File?) -> io.Stat? {
   if Stdin.stat_file() is :ok(found) { found } else { none }
 }
 
-// One bad event doesn't hold up those after it, but it's reported and fails the run.
-fn convert_lines(events: cli.File?, rejects: cli.File?, convert: fn([u8]) -> Event fails BadEvent) {
-  claim if succeeds { no_event_was_lost() }
+// One bad event doesn't hold up those after it, but it's reported and fails the run. Returns the
+// exit code.
+fn convert_lines(
+  events: cli.File?,
+  rejects: cli.File?,
+  convert: fn([u8]) -> Event fails BadEvent,
+) -> u8 {
+  claim if succeeds and result == 0 { no_event_was_lost() }
 
   var reader = io.reader_or_stdin(events?.path()), refused = 0
   with_rejects(rejects, reject => {
     io.with_stdout(write => { refused = handle_lines(edit reader, convert, write, reject) })
   })
 
-  if refused > 0 {
-    fail Failure {
-      exit_code: events_refused,
-      message: "refused {refused.with_noun("event", "events")}",
-    }
-  }
+  if refused == 0 { return 0 }
+  complain("refused {refused.with_noun("event", "events")}")
+  events_refused
 }
 
 // The file is only replaced if `fill` succeeds. With no file, the lines are dropped.

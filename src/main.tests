@@ -292,7 +292,7 @@ test "feed takes a newer event back, unless that would lose something" with scen
   ])
 
   with_tool(() => {
-    expect run_command("feed parcel 2 --stamp meta.v", input) == CommandResult {
+    expect run_command("feed parcel 2 --stamp meta.v --counts", input) == CommandResult {
       exit_code: 1,
       stdout: text_of([
         `{"loc":"FR/LYS","meta":{"v":"2"},"parcel":"P1","status":"OFD","ts":"10:00"}`,
@@ -304,6 +304,10 @@ test "feed takes a newer event back, unless that would lose something" with scen
         upgrades: line 3: there's no way back from version 4 to 2, since information is lost
         upgrades: line 5: this version has no field "meta.by"
         upgrades: refused 3 events
+        version 1: 1 converted, 0 refused
+        version 2: 1 converted, 1 refused
+        version 3: 1 converted, 1 refused
+        version 4: 0 converted, 1 refused
 
         """,
     }
@@ -352,8 +356,15 @@ test "feed goes by the order of the history, and not of the versions' names" wit
   (x, y) = (`{"a":"x","v":"10"}`, `{"a":"y","v":"10"}`)
   with_tool(() => {
     write_file("history", reordered)
-    expect run_command("feed history 10 --stamp v", input)
-      == CommandResult { stdout: text_of([y, x, y, y]) }
+    expect run_command("feed history 10 --stamp v --counts", input) == CommandResult {
+      stdout: text_of([y, x, y, y]),
+      stderr: """
+        version 9.1: 1 converted, 0 refused
+        version 10: 2 converted, 0 refused
+        version 2: 1 converted, 0 refused
+
+        """,
+    }
   })
 }
 
@@ -373,7 +384,7 @@ test "a feed that can't start prints no event, and leaves the rejects alone" wit
   with_tool(() => {
     write_file("bad", "earlier")
     for start in BadStart.all {
-      for option in ["", "--rejects bad", "--rejects new"] {
+      for option in ["", "--rejects bad", "--rejects new --counts"] {
         expect run_command("feed {start.arguments} {option}", input) == stopped(start.message)
       }
     }
@@ -407,8 +418,9 @@ const day: List<Text> = [
 test "refused lines are kept, and can be fed again" with scenarios {
   with_tool(() => {
     write_file("day", day.join("\n"))
-    first = run_command("feed parcel 2 day --stamp v --rejects bad")
+    first = run_command("feed parcel 2 day --stamp v --rejects bad --counts")
     expect first.exit_code == 1
+    expect first.stderr.ends_with("\nversion 1: 1 converted, 1 refused\nno version: 4 refused\n")
     expect first.stdout
       == text_of([`{"loc":"DE","parcel":"P2","status":"PU","ts":"08:16","v":"2"}`])
     expect read_file("bad") == text_of(day[..1] + day[3..])
@@ -416,8 +428,9 @@ test "refused lines are kept, and can be fed again" with scenarios {
     expect run_command("feed parcel 2 bad --stamp v --unstamped 1 --rejects ./bad")
       == stopped("writing ./bad would replace the events")
 
-    second = run_command("feed parcel 2 bad --stamp v --unstamped 1")
+    second = run_command("feed parcel 2 bad --stamp v --unstamped 1 --counts")
     expect second.exit_code == 1
+    expect second.stderr.ends_with("\nversion 1: 1 converted, 1 refused\nno version: 3 refused\n")
     expect second.stdout
       == text_of([`{"loc":"DE","parcel":"P5","status":"DL","ts":"08:19","v":"2"}`])
   })
