@@ -17,3 +17,20 @@ for other_half in 'delete b' 'rename b to b&' 'map b "x" => "y"  rename b to b&'
   check_repeated "split a at \"/\" into a, b  $other_half"
   check_repeated "split a at \"/\" into b, a  $other_half"
 done
+
+# A million events of three versions. Compiling all the other versions too would take many minutes.
+echo "feeding a million events"
+{ echo 'version 0 field a text'; seq 5000 | sed 's|.*|version & map a "x&" => "y&"|'; } > history
+yes '{"v":0,"a":"x1"}
+{"v":2500,"a":"x1"}
+{"v":5000,"a":"x2"}
+{"v":5001}' | head -n 1000000 > events
+code=0
+timeout 60 "$PROGRAM" feed history 5000 events --stamp v --rejects rejects --counts \
+  > printed 2> errors || code=$?
+[ "$code" = 1 ]
+yes '{"a":"y1","v":"5000"}
+{"a":"x1","v":"5000"}
+{"a":"x2","v":"5000"}' | head -n 750000 | cmp - printed
+grep 5001 events | cmp - rejects
+[ "$(tail -n 1 errors)" = 'no version: 250000 refused' ]

@@ -10,10 +10,11 @@ from itertools import product
 from pathlib import Path
 
 from histories import VALUES, History
-from language import fits, leaves, nested, read, spell
+from language import MISSING, Raw, fits, leaves, nested, read, spell
 
 REFUSED = "refused"
 SKIPPED = "skipped"
+STAMPS = ["v", "ba", "g.v", "g.h.v", "k.m.n.v", "a", "g", "g.h", "k.k", "gh.v"]
 
 
 def run(*arguments, lines=()):
@@ -25,10 +26,12 @@ def save(name, lines):
     Path(name).write_text("\n".join(lines), encoding="utf-8")
 
 
-def outcomes(command, lines):
+def outcomes(command, lines, counts=()):
     """Returns what became of each line, and checks that the run accounts for them all."""
     done = run(*command, lines=lines)
     errors = done.stderr.splitlines()
+    for count in reversed(counts):
+        assert errors.pop() == count, (counts, done.stderr)
     refused = [int(re.fullmatch(r"upgrades: line (\d+): .+", error)[1]) for error in errors[:-1]]
     total = f"upgrades: refused {len(refused)} event{'' if len(refused) == 1 else 's'}"
     assert (done.returncode, errors[-1:]) == ((1, [total]) if refused else (0, [])), done.stderr
@@ -117,6 +120,84 @@ def check_mistakes(history):
         assert done.stderr.startswith(f"upgrades: mistaken:{count + 1}:"), (mistake, done.stderr)
 
 
+def clashes(stamp, fields):
+    return any(
+        f"{name}.".startswith(f"{stamp}.") or stamp.startswith(f"{name}.") for name in leaves(fields)
+    )
+
+
+def stamped(event, stamp, value):
+    return spell(nested({**leaves(event), stamp: value}))
+
+
+def feed_cases(history, version, target):
+    """Returns events of this version, each with what it is in the target version, or REFUSED."""
+    events = [history.event(version) for _ in range(10)]
+    if version <= target:
+        return [(event, history.upgraded(event, version, target)) for event in events]
+
+    assert run("compile", "history", f"{target}:{version}", "--out", "out").returncode == 0
+    originals = [history.event(target) for _ in range(10)]
+    upgraded = [history.upgraded(original, target, version) for original in originals]
+    reverse = f"out/{version}-to-{target}.json"
+    if not os.path.exists(reverse):
+        return [(event, REFUSED) for event in events + upgraded]
+
+    found = outcomes(("convert", reverse), list(map(spell, events)))
+    restored = [line if line == REFUSED else read(line, history.fields[target]) for line in found]
+    return list(zip(events + upgraded, restored + originals))
+
+
+def feed_lines(history, version, target, stamp, spellings):
+    """Returns this version's lines of a feed, each with its outcome."""
+    cases = feed_cases(history, version, target) + [({"extra": "x"}, REFUSED)]
+    return [
+        (
+            stamped(event, stamp, history.random.choice(spellings)),
+            outcome if outcome == REFUSED else stamped(outcome, stamp, str(target)),
+        )
+        for event, outcome in cases
+    ]
+
+
+def check_feed(history, stamp):
+    versions = range(len(history.fields))
+    target = history.random.choice(versions)
+    command = ("feed", "history", str(target), "--stamp", stamp)
+    if any(clashes(stamp, fields) for fields in history.fields):
+        done = run(*command)
+        assert done.returncode == 2 and "bad stamp" in done.stderr, stamp
+        return
+
+    met = sorted({target, min(target + 1, versions[-1]), *history.random.choices(versions, k=3)})
+    unstamped = history.random.choice(met + [None])
+    mix, counts = [], []
+    for version in met:
+        spellings = [str(version), Raw(str(version))] + [MISSING] * (version == unstamped)
+        cases = feed_lines(history, version, target, stamp, spellings)
+        refused = sum(outcome == REFUSED for _, outcome in cases)
+        counts.append(f"version {version}: {len(cases) - refused} converted, {refused} refused")
+        mix += cases
+
+    no_versions = [Raw("null"), Raw(f"{target}.0"), f"0{target}"] + [MISSING] * (unstamped is None)
+    untold = [stamped(history.event(target), stamp, value) for value in no_versions] + ["[]", "{"]
+    counts.append(f"no version: {len(untold)} refused")
+    mix += [(line, REFUSED) for line in untold] + [("", SKIPPED), (" \t", SKIPPED)]
+    history.random.shuffle(mix)
+
+    lines = [line + history.random.choice(["", "\r"]) for line, _ in mix]
+    options = ["--rejects", "rejects", "--counts"]
+    options += [] if unstamped is None else ["--unstamped", str(unstamped)]
+    found = outcomes((*command, *options), lines, counts)
+    for (line, expected), outcome in zip(mix, found):
+        assert outcome == expected, (command, options, line, expected, outcome)
+
+    rejects = [f"{line}\n" for line, outcome in zip(lines, found) if outcome == REFUSED]
+    assert Path("rejects").read_bytes() == "".join(rejects).encode()
+    printed = [outcome for outcome in found if outcome not in (REFUSED, SKIPPED)]
+    assert outcomes(command, printed) == printed
+
+
 def check(seed, versions, event_count, is_lossless):
     print(f"seed {seed}, with {versions} versions", flush=True)
     history = History(seed, versions, is_lossless)
@@ -125,6 +206,8 @@ def check(seed, versions, event_count, is_lossless):
     for old, new in sorted({(0, versions), (middle, later), (max(versions - 4, 0), versions)}):
         check_pair(history, old, new, event_count, is_lossless)
     check_mistakes(history)
+    for stamp in ["m.v", *history.random.sample(STAMPS, 2)]:
+        check_feed(history, stamp)
 
 
 for seed in range(120):
