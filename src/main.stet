@@ -277,20 +277,16 @@ fn handle_lines(
 ) -> Int {
   // The input is read to its end, and each line that isn't blank is either printed or refused.
   claim if succeeds {
-    last io.Reader.read_until returned none
+    last read_line returned none
       and print_event.calls.size + refuse.calls.size == convert_line.calls.size
   }
 
-  claim after io.Reader.read_until returned some(line) {
-    [true, false].any(is_first => contents_of(line, is_first).trim().is_empty())
-      or convert_line(contents_of(line, true)) called
-      or convert_line(contents_of(line, false)) called
-  }
+  claim after read_line returned some(line) { line.is_blank() or convert_line(line) called }
 
   // What's printed is that line's converted event, and a refusal has that line's number.
   claim before print_event(event, _) { last convert_line returned made and identical(made, event) }
   claim before refuse(number, _, _, _) {
-    number == io.Reader.read_until.calls.size and not last convert_line returned _
+    number == read_line.calls.size and not last convert_line returned _
   }
 
   claim if succeeds {
@@ -298,14 +294,13 @@ fn handle_lines(
   }
 
   var line_number = 0, refused = 0
-  while reader.read_until('\n') is some(line) {
-    invariant line_number == io.Reader.read_until.calls.size and refused == refuse.calls.size
+  while read_line(edit reader) is some(line) {
+    invariant line_number == read_line.calls.size and refused == refuse.calls.size
     invariant refused > 0 or convert_line never failed
 
     line_number += 1
-    contents = contents_of(line, is_first: line_number == 1)
-    if contents.trim().is_empty() { continue }
-    converted = convert_line(contents, convert) catch bad {
+    if line.is_blank() { continue }
+    converted = convert_line(line, convert) catch bad {
       refuse(line_number, line, bad, reject)
       refused += 1
       continue
@@ -317,20 +312,32 @@ fn handle_lines(
   refused
 }
 
-// Lines are read with their CR and any byte-order mark, since the rejects have to keep those.
-fn contents_of(line: [u8], is_first: Bool) -> [u8] {
-  contents = line.strip_suffix("\r") else line
-  if is_first { contents.strip_prefix("\u{feff}") else contents } else { contents }
+// `bytes` has all but the LF, since the rejects have to keep a CR and a byte-order mark.
+data InputLine { bytes: List<u8>, is_first: Bool, has_break: Bool }
+
+fn read_line(edit reader: io.Reader) -> InputLine? {
+  start = reader.position()
+  bytes = try reader.read_until('\n')
+  has_break = reader.position() - start > bytes.size
+  InputLine { bytes, is_first: start == 0, has_break }
 }
 
-// The claims above can't name a parameter's calls, so they name this function's.
-fn convert_line(line: [u8], convert: fn([u8]) -> Event fails BadEvent) -> Event { convert(line) }
+fn InputLine.contents(self) -> [u8] {
+  text = if @has_break { @bytes.strip_suffix("\r") else @bytes } else { @bytes }
+  if @is_first { text.strip_prefix("\u{feff}") else text } else { text }
+}
+
+fn InputLine.is_blank(self) -> Bool { @contents().trim().is_empty() }
+
+fn convert_line(line: InputLine, convert: fn([u8]) -> Event fails BadEvent) -> Event {
+  convert(line.contents())
+}
 
 fn print_event(event: Event, write: fn([u8]) fails io.Error) {
   write(event_json.encode(event) + "\n")
 }
 
-fn refuse(line_number: Int, line: [u8], bad: BadEvent, reject: fn([u8]) fails io.Error) {
+fn refuse(line_number: Int, line: InputLine, bad: BadEvent, reject: fn([u8]) fails io.Error) {
   complain("line {line_number}: {bad.message}")
-  reject(concat([line, "\n"]))
+  reject(concat([line.bytes, "\n"]))
 }

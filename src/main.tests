@@ -130,6 +130,18 @@ test "a byte-order mark doesn't spoil the first event" with scenarios {
   })
 }
 
+test "a CR is only part of a line's ending if an LF follows it" with scenarios {
+  cut_short = `{"id":"` + "\\\r"
+  with_tool(() => {
+    expect run_command("replay parcel 1:6", input: "{cut_short}\n{cut_short}").stderr == """
+      upgrades: line 1: must be JSON, but ends too soon
+      upgrades: line 2: must be JSON, but has a syntax error at byte 8
+      upgrades: refused 2 events
+
+      """
+  })
+}
+
 test "input that can't be read doesn't pass for having no events" with scenarios {
   with_tool(() => {
     expect run_command("compile parcel 1:3 --out out").exit_code == 0
