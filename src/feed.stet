@@ -16,10 +16,18 @@ pub type Feed {
   tallies: Map<Text, Tally> = Map(),
   lines: Int = 0,  // This includes those whose version couldn't be told.
 } where target < history.versions.size
+  claim every version, lane in @lanes { is_lane_of(lane, @history, version, @target) }
 
 // How one version's events are read and converted. Only an event that has the stamp may have the
 // groups that are there just to hold it.
 type Lane { route: Route, with_stamp: Layout, without_stamp: Layout }
+
+spec fn is_lane_of(lane: Lane?, history: History, version: Str, target: Int) -> Bool {
+  any from in 0..history.versions.size {
+    history.is_at(version, from)
+      and if lane is some(found) { found.route.leads(history, from, target) } else { from > target }
+  }
+}
 
 type Tally { met: Int = 0, converted: Int = 0 }
 
@@ -31,6 +39,13 @@ pub fn Feed.new(take history: History, target: Str, take stamp: Stamp, unstamped
 
 // Returns the line's event in the target version, stamped with that version's name.
 pub fn Feed.convert(edit self, line: [u8]) -> Event {
+  // Whatever came before it, the event takes the route from its own version to the target.
+  claim before Route.convert(route, _) {
+    last Feed.prepare(_, version) returned _ and any from in 0..(old @history).versions.size {
+      (old @history).is_at(version, from) and route.leads(old @history, from, old @target)
+    }
+  }
+
   @lines += 1
   document = event_json.parse(line)
   stamped = @stamp.version_in(document.root())

@@ -19,7 +19,7 @@ spec fn History.has(self, name: Str) -> Bool {
   any version in @versions { version.name == name }
 }
 
-spec fn History.is_at(self, name: Str, at: Int) -> Bool {
+pub spec fn History.is_at(self, name: Str, at: Int) -> Bool {
   0 <= at < @versions.size
     and @versions[at].name == name
     and every earlier in 0..at { @versions[earlier].name != name }
@@ -27,6 +27,18 @@ spec fn History.is_at(self, name: Str, at: Int) -> Bool {
 
 spec fn changes_in(versions: [Version]) -> [Change] {
   versions.flat_map(version => version.changes)
+}
+
+// Returns the changes that lead to the version at this position.
+pub spec fn History.changes_to(self, at: Int) -> [Change] {
+  if 0 <= at < @versions.size { changes_in(@versions[..at + 1]) } else { [] }
+}
+
+// Says whether `schema` is the format of the version at `start`, and `changes` are exactly those
+// that lead from there to the one at `end`.
+pub spec fn History.spans(self, start: Int, end: Int, schema: Schema, changes: [Change]) -> Bool {
+  schema.follows(@schema, @changes_to(start))
+    and identical(@changes_to(start) + changes, @changes_to(end))
 }
 
 // Returns the part of the history that leads from one version to another.
@@ -65,6 +77,7 @@ pub fn History.between(self, from: Str, to: Str) -> History {
 // The same by position. A span may have just one version, and then it has no changes.
 pub fn History.span(self, start: Size, end: Size) -> History {
   require start <= end < @versions.size
+  claim @spans(start, end, result.schema, result.changes())
 
   schema = @schema.after(@versions[..start + 1].flat_map(version => version.changes)) catch _ {
     panic("each change was checked when it was read")

@@ -283,10 +283,27 @@ fn handle_lines(
 
   claim after read_line returned some(line) { line.is_blank() or convert_line(line) called }
 
-  // What's printed is that line's converted event, and a refusal has that line's number.
+  // What's printed is that line's converted event, and a refusal has that line and its number.
   claim before print_event(event, _) { last convert_line returned made and identical(made, event) }
-  claim before refuse(number, _, _, _) {
-    number == read_line.calls.size and not last convert_line returned _
+  claim before refuse(number, refused_line, _, _) {
+    number == read_line.calls.size
+      and not last convert_line returned _
+      and last read_line returned some(line)
+      and line == refused_line
+  }
+
+  // No line is dealt with twice, or after a later one has been read.
+  claim before convert_line(given, _) {
+    last read_line returned some(line) and line == given and not line.is_blank()
+  }
+
+  claim before convert_line(_, _) {
+    (after convert_line returned _ { read_line called })
+      and after convert_line failed _ { read_line called }
+  }
+
+  claim before read_line(_) {
+    print_event.calls.size + refuse.calls.size == convert_line.calls.size
   }
 
   claim if succeeds {
@@ -316,6 +333,13 @@ fn handle_lines(
 data InputLine { bytes: List<u8>, is_first: Bool, has_break: Bool }
 
 fn read_line(edit reader: io.Reader) -> InputLine? {
+  claim if succeeds {
+    io.Reader.read_until.calls.size == 1 and match result {
+      some(line) => last io.Reader.read_until returned some(bytes) and bytes == line.bytes
+      none => last io.Reader.read_until returned none
+    }
+  }
+
   start = reader.position()
   bytes = try reader.read_until('\n')
   has_break = reader.position() - start > bytes.size
@@ -323,6 +347,12 @@ fn read_line(edit reader: io.Reader) -> InputLine? {
 }
 
 fn InputLine.contents(self) -> [u8] {
+  // Nothing is dropped but a byte-order mark and a CR.
+  claim @bytes == result
+    or @bytes == result + ['\r']
+    or @bytes == "\u{feff}".bytes + result
+    or @bytes == "\u{feff}".bytes + result + ['\r']
+
   text = if @has_break { @bytes.strip_suffix("\r") else @bytes } else { @bytes }
   if @is_first { text.strip_prefix("\u{feff}") else text } else { text }
 }
