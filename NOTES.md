@@ -1,6 +1,7 @@
 # Notes
 
 ## Open questions
+- **What should `feed` do with an `any` value that's nested about 10,000 levels deep?** What lies below that level passes through unread, as in `convert`. If a move brings it up into reach, a second `feed` may respell it, or refuse it for a repeated key. So rules 6 and 8 clash there, and rule 6 is kept. Refusing such events in every command would settle it.
 - **May the stamp have a name that's only used in the middle of a version,** as `tmp` is in `move a to tmp  move b to a  move tmp to b`? It may, since no version's events have that field.
 
 ## Rules that must always hold
@@ -38,6 +39,7 @@
 - Compiling a pair again replaces its files, and removes its reverse converter if it now loses information. Other pairs' files are left alone. The files are listed once they've all been written, so a run that fails lists none.
 
 ### Feeds
+- A stamp can't be nested more than 10,000 levels deep, since it couldn't be read back.
 - Only a stamp takes its empty groups with it. With `--stamp meta.v`, an unstamped event that has `"meta":{}` is refused, unless its version has that group.
 - A line counts under `no version` if its stamp names no version, if it has none and there's no `--unstamped`, or if it can't be read as a JSON object, which includes repeating a key and having half a surrogate pair.
 - The counts are the last lines on standard error, after the total of refused events, and have no `upgrades:` before them. A run that ends with 2 prints none.

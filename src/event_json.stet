@@ -17,7 +17,9 @@ pub fn Layout.new(fields: [Text]) -> Layout {
   Layout { fields: Set.of(fields), groups }
 }
 
-const any_depth = json.Options { max_depth: 10_000, keep_deeper_raw: true }
+// The parser can't read objects that are nested deeper than this. It passes them on as they are.
+pub const max_depth = 10_000
+const any_depth = json.Options { max_depth, keep_deeper_raw: true }
 
 pub fn decode(line: [u8], layout: Layout) -> Event { read(parse(line), layout) }
 

@@ -1,6 +1,7 @@
 // The key in which an event of a mixed feed says its version. It isn't part of the format.
 import json
 import ./event { BadEvent }
+import ./event_json
 import ./history { History }
 import ./tokens
 
@@ -12,6 +13,11 @@ pub data BadStamp { message: Text }
 pub fn Stamp.new(name: Str, history: History) -> Stamp {
   if not tokens.is_name(name) {
     fail BadStamp { message: "no field could have the name {json.quote(name)}" }
+  }
+
+  // It could be printed, but the output couldn't be fed in again.
+  if name.split('.').count() > event_json.max_depth {
+    fail BadStamp { message: "it's nested too deeply to be read" }
   }
 
   var schema = copy history.schema

@@ -49,3 +49,12 @@ test "any other value is refused, and doesn't pass for having no stamp" {
 test "a stamp is only found in its own group" {
   expect stamp_of(each(`{}`, `{"v":3}`, `{"meta.v":3}`, `{"meta":3}`, `{"meta":{}}`)) is none
 }
+
+test "a stamp is only as deep as an event can be read" {
+  deepest = "s.".repeat(9_999) + "v"
+  expect refusal(deepest) is none
+  expect refusal("s.{deepest}") == "it's nested too deeply to be read"
+
+  document = event_json.parse(`{"s":`.repeat(9_999) + `{"v":3` + "}".repeat(10_000))
+  expect Stamp { name: deepest }.version_in(document.root()) == "3"
+}
