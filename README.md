@@ -16,8 +16,9 @@ Compiles a history of changes to a tracking event's format into one direct conve
 | `report HISTORY OLD:NEW...` | Prints the reports. |
 | `convert CONVERTER [EVENTS]` | Runs a converter, which doesn't need the history. |
 | `replay HISTORY OLD:NEW [EVENTS]` | Applies every change in order, to compare with. |
+| `feed HISTORY TARGET [EVENTS] --stamp NAME` | Brings events of any versions to one, as [shown below](#a-mixed-feed). |
 
-Events are JSON objects, one on each line of a file or of standard input. One that doesn't fit its version is reported with its line number, and the rest are still converted. The exit code is then 1. It's 2 if the run couldn't be done, as with a mistake in the history. `convert` and `replay` end with 141 if their output is closed, as by `head`.
+Events are JSON objects, one on each line of a file or of standard input. One that doesn't fit its version is reported with its line number, and the rest are still converted. The exit code is then 1. It's 2 if the run couldn't be done, as with a mistake in the history. `convert`, `replay` and `feed` end with 141 if their output is closed, as by `head`.
 
 Part of the example's report:
 
@@ -35,6 +36,34 @@ Part of the example's report:
       parcel = id
       scan.at = ts
       scan.country = loc | before "/"
+
+## A mixed feed
+
+    feed HISTORY TARGET [EVENTS] --stamp NAME [--unstamped VERSION] [--rejects FILE] [--counts]
+
+Each event says its version in the key NAME, as a text or a number that's spelled like the version's name. `feed` prints each in version TARGET, in the order that they came, and stamps it with TARGET. An older event goes through the direct converter, and one of TARGET itself is checked. A newer one goes back through the reverse converter, and is refused if there's none or if that refuses it.
+
+    $ tmp/main feed examples/parcel.history 3 examples/mixed.jsonl --stamp v --rejects tmp/rejects.jsonl --counts > tmp/v3.jsonl
+    upgrades: line 2: there's no way back from version 6 to 3, since information is lost
+    upgrades: line 5: there's no way back from version 4 to 3, since information is lost
+    upgrades: refused 2 events
+    version 1: 2 converted, 0 refused
+    version 3: 1 converted, 0 refused
+    version 4: 0 converted, 1 refused
+    version 6: 0 converted, 1 refused
+    $ tail -n 1 examples/mixed.jsonl
+    {"v":"1","id":"P1","ts":"11:30","loc":"FR/LYS/2","st":40}
+    $ tail -n 1 tmp/v3.jsonl
+    {"parcel":"P1","scan":{"at":"11:30","country":"FR","depot":"LYS/2"},"service":"standard","status":"DL","v":"3"}
+
+| Option | What it does |
+|-|-|
+| `--stamp NAME` | Names the key as a field is named, so `meta.v` is nested. It may share a group with fields, but can't be a field or a group of any version, or lie inside a field. |
+| `--unstamped VERSION` | Gives the version of events that have no stamp. Without it, they're refused. |
+| `--rejects FILE` | Replaces FILE with the refused lines, byte for byte, so that they can be mended and fed again. It can't be the history, the events or the output. |
+| `--counts` | Ends by saying how many events of each version were converted and refused, on standard error. |
+
+A run that can't start exits with 2, prints no event and leaves FILE as it was.
 
 ## Writing a history
 
@@ -77,8 +106,13 @@ Proved of the report's text:
 - If a field's entry says "survives", no two events that differ in that field upgrade to the same one.
 - If the report ends with "nothing is lost", that's true of every field.
 
-Proved of the loop that `convert` and `replay` share:
-- Unless reading or writing fails, it reads the input to its end. Each line that isn't blank is converted and passed on to be printed, or else refused with its own number.
+Proved of `feed`, for an event whose stamp has been read and taken off:
+- It goes through a converter between its own version and the target, whatever came before it in the feed.
+- That converter gives an older event what applying the changes between the two does, and accepts it if it fits its version. It only turns a newer event into the one that upgrades to it.
+- The target's own converter accepts every such result, and changes nothing in it.
+
+Proved of the loop that `convert`, `replay` and `feed` share:
+- Unless reading or writing fails, it reads the input to its end. Each line that isn't blank is converted and passed on to be printed, or else passed on to be refused, as it was read and with its own number. That happens once, and before the next line is read.
 - The exit code isn't 0 if a line couldn't be read, converted or printed.
 
 Proved of `compile`: it prints nothing on standard output until it has saved or removed its last file.
@@ -92,10 +126,12 @@ Only tested:
 - That each single change does what the table above says, such as where one split cuts a text, and which values `text`, `any` and `codes` stand for.
 - Reading and writing events and converter files, cutting the input into lines, and printing a refusal.
 - That each command uses the pair or the converter that it was given, and that `replay` refuses the same events as `convert`.
+- Which stamps `feed` allows, reading a stamp, taking it off and putting it on, and so that the printed lines can be fed in again. NOTES.md has a rare exception.
+- That `feed` goes back wherever `compile` offers a reverse converter, its counts, and writing its rejects file.
 - That the report has an entry for each field, and the rest of its words, such as where a field goes.
 - That a reported loss is real, and so that a pair which loses nothing does get a reverse converter. NOTES.md has a rare exception.
 - That `compile` writes a reverse converter only when one can be built, and leaves no outdated one beside a new converter.
 
-[test/model.py](test/model.py) compares the built program with an independent model, on random histories of up to 10,000 versions. It draws every statement and type, groups, mistaken statements and pairs that start at later versions. It sends mixes of good and bad lines in both directions, and checks each report against what becomes of the field's values.
+[test/model.py](test/model.py) compares the built program with an independent model, on random histories of up to 10,000 versions. It draws every statement and type, groups, mistaken statements and pairs that start at later versions. It sends mixes of good and bad lines in both directions, and checks each report against what becomes of the field's values. It also sends mixed feeds, checks their rejects and counts, and feeds the output in again.
 
-Speed, measured by hand: a million of the example's events convert in about a second. Compiling takes time that grows with the square of the number of fields, or of the changes to one field: 20,000 renamed fields take 3 s, and 10,000 mappings of one field up to 4 s. A split into 50 fields takes three times as long in `convert` as in `replay`.
+Speed, measured by hand: a million of the example's events convert in about a second. A million mixed ones take 1.2 times as long in `feed`, which holds one line at a time and only compiles the versions that it meets. Compiling takes time that grows with the square of the number of fields, or of the changes to one field: 20,000 renamed fields take 3 s, and 10,000 mappings of one field up to 4 s. A split into 50 fields takes three times as long in `convert` as in `replay`.
