@@ -44,5 +44,5 @@
 - A line counts under `no version` if its stamp names no version, if it has none and there's no `--unstamped`, or if it can't be read as a JSON object, which includes repeating a key and having half a surrogate pair.
 - The counts are the last lines on standard error, after the total of refused events, and have no `upgrades:` before them. A run that ends with 2 prints none.
 - A refused line keeps its CR LF in the rejects, and the first line keeps its byte-order mark.
-- The rejects file is replaced in one step, after the last event has been printed, so a run that stops partway leaves it as it was. A pipe or a terminal is written as the run goes.
+- The rejects file is replaced in one step, after the last event has been printed, so a run that stops partway leaves it as it was. One that's killed, as by `| head`, may leave a hidden file beside it, which the next run removes. A pipe or a terminal is written as the run goes.
 - The rejects file can't be one that standard input or standard output is redirected from or to, since it would replace the events or the converted ones.

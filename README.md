@@ -107,7 +107,7 @@ Proved of the report's text:
 - If the report ends with "nothing is lost", that's true of every field.
 
 Proved of `feed`, for an event whose stamp has been read and taken off:
-- It goes through a converter between its own version and the target, whatever came before it in the feed.
+- The only converter that it can go through is one between its own version and the target, whatever came before it in the feed.
 - That converter gives an older event what applying the changes between the two does, and accepts it if it fits its version. It only turns a newer event into the one that upgrades to it.
 - The target's own converter accepts every such result, and changes nothing in it.
 
@@ -127,7 +127,7 @@ Only tested:
 - Reading and writing events and converter files, cutting the input into lines, and printing a refusal.
 - That each command uses the pair or the converter that it was given, and that `replay` refuses the same events as `convert`.
 - Which stamps `feed` allows, reading a stamp, taking it off and putting it on, and so that the printed lines can be fed in again. NOTES.md has a rare exception.
-- That `feed` goes back wherever `compile` offers a reverse converter, its counts, and writing its rejects file.
+- That `feed` prints what the converter gives, that it goes back wherever `compile` offers a reverse converter, its counts, and writing its rejects file.
 - That the report has an entry for each field, and the rest of its words, such as where a field goes.
 - That a reported loss is real, and so that a pair which loses nothing does get a reverse converter. NOTES.md has a rare exception.
 - That `compile` writes a reverse converter only when one can be built, and leaves no outdated one beside a new converter.
