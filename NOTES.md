@@ -1,8 +1,9 @@
 # Notes
 
 ## Open questions
-- **What should `feed` do with an `any` value that's nested about 10,000 levels deep?** What lies below that level passes through unread, as in `convert`. If a move brings it up into reach, a second `feed` may respell it, or refuse it for a repeated key. So rules 6 and 8 clash there, and rule 6 is kept. Refusing such events in every command would settle it.
-- **May the stamp have a name that's only used in the middle of a version,** as `tmp` is in `move a to tmp  move b to a  move tmp to b`? It may, since no version's events have that field.
+- **Should an extra's object be merged into a group that a later version adds?** If a version has no group `scan`, its extra is all of `"scan":{"rssi":-70}`. Putting `scan.at` beside `rssi` would change that value, so the upgrade is refused, by rule 9. That includes an event which has gone back from the later version with `scan.rssi` in it.
+- **Is it right that a reverse converter does merge one?** Once the group `scan` has been renamed, the `scan.rssi` that's left behind is read as the extra `scan`. Rules 3 and 9 clash there, and rule 3 is kept: going back, the object's keys rejoin the older version's group.
+- **May a group that's left behind be ordered by its own name?** By whole names, `scan-id` comes before `scan.rssi`. But if the target has no group `scan`, a second `feed` reads that as one extra, and would put it first. Rule 8 is kept, so every command puts it there the first time.
 
 ## Rules that must always hold
 1. A direct converter gives exactly the record that I'd get by applying every change in order.
@@ -12,17 +13,21 @@
 5. No event vanishes silently: each is either converted, or refused with its line number and a failing exit code.
 6. Apart from its stamp, `feed` gives me an event of another version exactly as `convert` would for that pair, whatever else is in the feed.
 7. Each line of a feed that isn't blank is either printed or refused, once and in order, and the rejects are exactly the refused lines.
-8. If I feed the output in again, with the same history, target and stamp, nothing is refused and nothing changes.
+8. If I feed the output in again, with the same history, target and stamp, nothing is refused and nothing changes. Output that has extras needs `--keep-extras` again.
+9. No event is printed with one of its extras missing or changed.
+10. `--keep-extras` makes no difference to an event that has no extras.
 
 ## Other rules
 ### Decided by the owner
 - An emitted converter is a JSON file that this command runs without the history. It isn't source code in another language.
-- An event that doesn't fit its version is refused, even if it only has a field too many. Passing an unknown field on could fill a later field of the same name.
+- An event that doesn't fit its version is refused, even if it only has a field too many, unless I ask for `--keep-extras`. Passing an unknown field on could fill a later field of the same name.
 - A reverse converter refuses an event that the old version can't express, such as one with a newer status code, since going back would lose something.
 - The report may find a loss that can't happen, where a mapping uses up a value of a `text` field before a split. `split a at "/" into a, b  map a "UK" => "UK/GB"  split a at "/" into a, c  delete c` loses nothing, yet `a` "partly disappears" and there's no reverse converter. That errs on the safe side.
 - A group can't move to a name that's in use, nor into itself, so two groups never merge. That refuses `move g.h to g` even if h is all that g holds, which then takes two moves.
-- A history can't name a field whose key has a space, a dot, `"`, `#`, `,` or `=` in it. An event with such a key is refused, unless the key is inside an `any` value.
+- A history can't name a field whose key has a space, a dot, `"`, `#`, `,` or `=` in it. An event with such a key is refused, unless the key is inside an `any` value or an extra's value. An extra's own key may have any of them but the dot.
 - A direct converter doesn't have to be faster than `replay`. It's slower on a split into dozens of fields, since each is worked out by itself.
+- Whatever is nested more than 10,000 levels deep passes through unchecked. If a move brings it up into reach, a second `feed` may respell it, or refuse it for a repeated key. That's an exception to rule 8.
+- The stamp may have a name that's only used in the middle of a version, as `tmp` is in `move a to tmp  move b to a  move tmp to b`.
 
 ### Events, histories and converters
 - The order of keys and a group with no fields in it aren't information. Fields are written in the order of their whole names, and empty groups are left out, so a round trip gives back the same fields and not the same bytes.
@@ -46,3 +51,8 @@
 - A refused line keeps its CR LF in the rejects, and the first line keeps its byte-order mark.
 - The rejects file is replaced in one step, after the last event has been printed, so a run that stops partway leaves it as it was. One that's killed, as by `| head`, may leave a hidden file beside it, which the next run removes. A pipe or a terminal is written as the run goes.
 - The rejects file can't be one that standard input or standard output is redirected from or to, since it would replace the events or the converted ones.
+
+### Extras
+- An event is refused if one of its extras has the name of a field or a group of the version that it's going to, or lies inside such a field. That's so even if the field is optional and the event doesn't have it, since the extra would pass for it. A name that only the versions in between use is free.
+- Going back, an object rejoins the older version's group of its name if it isn't empty, and its keys could all be extras there. Otherwise the event is refused.
+- In an event with no stamp, a group that would hold the stamp may hold extras. If it's empty or isn't an object, the event is refused as it is without the option, since the stamp would change it.

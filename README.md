@@ -20,6 +20,8 @@ Compiles a history of changes to a tracking event's format into one direct conve
 
 Events are JSON objects, one on each line of a file or of standard input. One that doesn't fit its version is reported with its line number, and the rest are still converted. The exit code is then 1. It's 2 if the run couldn't be done, as with a mistake in the history. `convert`, `replay` and `feed` end with 141 if their output is closed, as by `head`.
 
+Whatever is nested more than 10,000 levels deep passes through unchecked.
+
 Part of the example's report:
 
       operator: disappears
