@@ -6,7 +6,11 @@ import ./value { Value }
 
 // The names of a version's fields. Only they can tell whether an object is a group of fields or
 // the value of a single one.
-pub type Layout { fields: Set<Text>, groups: Set<Text> }
+pub type Layout {
+  pub readonly fields: Set<Text>,
+  pub readonly groups: Set<Text>,
+  has_extras: Bool = false,
+}
 
 pub fn Layout.new(fields: [Text]) -> Layout {
   var groups = Set<Text>()
@@ -15,6 +19,11 @@ pub fn Layout.new(fields: [Text]) -> Layout {
   }
 
   Layout { fields: Set.of(fields), groups }
+}
+
+// Any other key is read as if it were an `any` field.
+pub fn Layout.with_extras(fields: [Text]) -> Layout {
+  Layout { ..Layout(fields), has_extras: true }
 }
 
 // The parser can't read objects that are nested deeper than this. It passes them on as they are.
@@ -55,6 +64,8 @@ fn decode_group(node: json.Node, group: Str, layout: Layout, edit event: Event) 
       event.set(name, decode_value(member.value))
     } else if layout.groups.has(name) {
       decode_group(member.value, name, layout, edit event)
+    } else if layout.has_extras {
+      event.set(name, decode_value(member.value))
     } else {
       fail BadEvent { message: "this version has no field {json.quote(name)}" }
     }

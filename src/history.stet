@@ -87,6 +87,11 @@ pub fn History.span(self, start: Size, end: Size) -> History {
   History { schema, versions: [first] + @versions[start + 1..end + 1] }
 }
 
+pub fn History.newest_fields(self) -> List<Text> {
+  last = @versions.size - 1
+  @span(last, last).schema.fields.keys()
+}
+
 pub fn History.position(self, name: Str) -> Size {
   @versions.find_where(version => version.name == name)
     else fail BadPair { message: "there's no version {name}" }

@@ -6,7 +6,8 @@ import ./change { replay }
 import ./converter { compile }
 import ./converter_file { ConverterFile }
 import ./event { BadEvent, Event }
-import ./event_json { Layout }
+import ./event_json
+import ./extras { Carrier, Destination }
 import ./feed { Feed }
 import ./history { History }
 import ./parser
@@ -31,6 +32,7 @@ data Output {
 
 data Input {
   events: cli.File?,  // JSON events, one on each line (default: standard input)
+  keep_extras: Bool,  // carry along the keys that an event's version doesn't have
 }
 
 data FeedOptions {
@@ -180,21 +182,26 @@ fn convert_events(file: ConverterFile, input: Input) -> u8 {
       else fail Failure { message: "this upgrade loses information, so it has no reverse" })
   }
 
-  layout = Layout(route.fields())
+  carrier = Carrier(route.fields(), if input.keep_extras { route.destination() } else { none })
   convert_lines(
     input.events,
     rejects: none,
-    convert: line => route.convert(event_json.decode(line, layout)),
+    convert: line => carrier.convert(event_json.parse(line), event => route.convert(event)),
   )
 }
 
 fn replay_events(span: History, input: Input) -> u8 {
   changes = span.changes()
-  layout = Layout(span.schema.fields.keys())
+  carrier = Carrier(
+    span.schema.fields.keys(),
+    if input.keep_extras { Destination { fields: span.newest_fields() } } else { none },
+  )
+
   convert_lines(input.events, rejects: none, convert: line => {
-    event = event_json.decode(line, layout)
-    span.schema.check(event)
-    replay(changes, event)
+    carrier.convert(event_json.parse(line), event => {
+      span.schema.check(event)
+      replay(changes, event)
+    })
   })
 }
 

@@ -486,3 +486,82 @@ test "two feeds with one rejects file act as if one ran after the other" with sc
     )
   })
 }
+
+const v1_extras = `{"id":"P1","ts":"08:15","loc":"DE/HAM","st":20,"zone":"B","battery":80,`
+  + `"raw":{"a.b":[1.50,"x"]}}`
+
+const v3_extras = `{"battery":80,"parcel":"P1","raw":{"a.b":[1.50,"x"]},"scan":{"at":"08:15",`
+  + `"country":"DE","depot":"HAM"},"service":"standard","status":"ARR","zone":"B"}`
+
+test "--keep-extras carries a vendor's keys forward and back" with scenarios {
+  restored = `{"battery":80,"id":"P1","loc":"DE/HAM","raw":{"a.b":[1.50,"x"]},"st":20,`
+    + `"ts":"08:15","zone":"B"}`
+  with_tool(() => {
+    expect run_command("compile parcel 1:3 --out out")
+      == CommandResult { stdout: "wrote 1-to-3.json\nwrote 1-to-3.txt\nwrote 3-to-1.json\n" }
+    expect run_command("convert out/1-to-3.json --keep-extras", input: v1_extras)
+      == CommandResult { stdout: "{v3_extras}\n" }
+    expect run_command("convert out/3-to-1.json --keep-extras", input: v3_extras)
+      == CommandResult { stdout: "{restored}\n" }
+  })
+}
+
+// Checks that `replay` and `convert` both give this result with --keep-extras.
+fn check_upgrade(history: Str, from: Str, to: Str, lines: [Text], expected: CommandResult) {
+  write_file("history", history)
+  expect run_command("compile history {from}:{to} --out out").exit_code == 0
+  for command in ["replay history {from}:{to}", "convert out/{from}-to-{to}.json"] {
+    expect run_command("{command} --keep-extras", input: text_of(lines)) == expected
+  }
+}
+
+test "--keep-extras still refuses an event that has something else wrong" with scenarios {
+  lines: List<Text> = [
+    `{"id":"P2","ts":"08:16","loc":"FR","st":99,"battery":80}`,
+    `{"id":"P3","loc":"FR","st":10,"battery":80}`,
+    `{"id":"P4","ts":"08:18","loc":"FR","st":10,"fw.rev":2}`,
+    v1_extras,
+  ]
+  with_tool(() => check_upgrade(parcel_history, "1", "3", lines, CommandResult {
+    exit_code: 1,
+    stdout: "{v3_extras}\n",
+    stderr: """
+      upgrades: line 1: st can't be 99
+      upgrades: line 2: ts can't be missing
+      upgrades: line 3: the key "fw.rev" has a dot in it
+      upgrades: refused 3 events
+
+      """,
+  }))
+}
+
+const renamed_group = "version 1  field id text  field scan.at text  version 2  rename scan to seen"
+
+test "a history's changes don't act on an extra" with scenarios {
+  passing = "version 1  field a text  version 2  move a to b  add c text  version 3  delete c"
+    + "  move b to d"
+  with_tool(() => {
+    check_upgrade(
+      renamed_group,
+      "1",
+      "2",
+      [`{"id":"P1","scan":{"at":"08:15","rssi":-70}}`],
+      CommandResult { stdout: text_of([`{"id":"P1","scan":{"rssi":-70},"seen":{"at":"08:15"}}`]) },
+    )
+    check_upgrade(passing, "1", "3", [`{"a":"x","b":1,"c":2}`], CommandResult {
+      stdout: text_of([`{"b":1,"c":2,"d":"x"}`]),
+    })
+  })
+}
+
+test "a deleted field's value doesn't come back as the field that's recreated" with scenarios {
+  history = "version 1  field a text  version 2  delete a  version 3  add a text"
+  with_tool(() => check_upgrade(history, "2", "3", [`{"a":"Ann"}`], CommandResult {
+    exit_code: 1,
+    stderr: text_of([
+      `upgrades: line 1: this version has no field "a", `
+        + "and as an extra it would clash with the target's field a",
+      "upgrades: refused 1 event",
+    ]),
+  }))
+}

@@ -2,6 +2,7 @@
 import ./change { Change }
 import ./converter { Converter, compile }
 import ./event { Event }
+import ./extras { Destination }
 import ./history { History }
 import ./reverse { Reverse }
 import ./schema { fits_later_format }
@@ -47,6 +48,14 @@ pub fn Route.fields(self) -> List<Text> {
   match self {
     :forward(converter) => converter.source.fields.keys()
     :backward(reverse) => reverse.forward.formulas.keys()
+  }
+}
+
+// Returns the version that the route ends at.
+pub fn Route.destination(self) -> Destination {
+  match self {
+    :forward(converter) => Destination { fields: converter.formulas.keys() }
+    :backward(reverse) => Destination { fields: reverse.forward.source.fields.keys() }
   }
 }
 

@@ -1,0 +1,66 @@
+// Extras are the keys that a vendor adds to an event. They go around a converter, and not through
+// it.
+import json
+import ./event { BadEvent, Event }
+import ./event_json { Layout }
+import ./names
+
+// The version that extras are carried into.
+pub data Destination { fields: List<Text> }
+
+// Reads one version's events for a converter. With no target, it refuses those that have extras.
+pub type Carrier { source: Layout, target: Layout? }
+
+pub fn Carrier.new(fields: [Text], destination: Destination?) -> Carrier {
+  to = destination else return Carrier { source: Layout(fields), target: none }
+  Carrier { source: Layout.with_extras(fields), target: Layout(to.fields) }
+}
+
+// `convert` is only given the event's fields.
+pub fn Carrier.convert(
+  self,
+  document: json.Doc,
+  convert: fn(take Event) -> Event fails BadEvent,
+) -> Event {
+  event = event_json.read(document, @source)
+  target = @target else return convert(event)
+  (fields, extras) = separate(event, @source)
+  combine(convert(fields), extras, target)
+}
+
+// Returns the event's fields, and its extras.
+fn separate(take event: Event, source: Layout) -> (Event, Event) {
+  var extras = Event.new()
+  for name, value in event.values {
+    if not source.fields.has(name) { extras.set(name, value) }
+  }
+
+  for name, _ in extras.values { event.set(name, :missing) }
+
+  (event, extras)
+}
+
+fn combine(take converted: Event, extras: Event, target: Layout) -> Event {
+  for name, value in extras.values {
+    check_free(name, target)
+    converted.set(name, value)
+  }
+
+  converted
+}
+
+// This goes by the version and not the event, or an extra could pass for a field that's missing.
+fn check_free(name: Str, target: Layout) {
+  if target.fields.has(name) { fail clash(name, "field", name) }
+  if target.groups.has(name) { fail clash(name, "group", name) }
+  if names.groups_around(name).first_where(group => target.fields.has(group)) is some(field) {
+    fail clash(name, "field", field)
+  }
+}
+
+fn clash(extra: Str, kind: Str, place: Str) -> BadEvent {
+  BadEvent {
+    message: "this version has no field {json.quote(extra)}, and as an extra it would clash with "
+      + "the target's {kind} {place}",
+  }
+}

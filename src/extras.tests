@@ -1,0 +1,46 @@
+// Converts by dropping every field, so only the extras are left. Returns them, or the refusal.
+fn carried(fields: [Text], destination: Destination, line: Str) -> Text {
+  carrier = Carrier(fields, destination)
+  event_json.encode(carrier.convert(event_json.parse(line), _ => Event.new())) catch bad {
+    bad.message
+  }
+}
+
+fn kept(line: Str) -> Text {
+  carried(["a", "g.x", "h.x"], Destination { fields: ["b", "g.y", "g.k.y", "h"] }, line)
+}
+
+test "an extra may hold any JSON, which is written as an any value is" {
+  value = each("null", `{}`, "[]", "1.50", `""`, `{"z":{},"a.b":[1E400]}`)
+  expect kept(`{"a":1,"x":` + value + `,"g":{"x":2,"z":` + value + "}}")
+    == `{"g":{"z":` + value + `},"x":` + value + "}"
+  expect kept(`{"x": { "\u0061": [ "\u00e9\/" ] } }`) == `{"x":{"a":["é/"]}}`
+}
+
+test "an extra's key may have anything in it but a dot" {
+  key = json.quote(each("", " ", "a b", "\"#,=", "\n\\", "é"))
+  expect kept("\{{key}:1}") == "\{{key}:1}"
+  expect kept("\{\"g\":\{{key}:1}}") == "\{\"g\":\{{key}:1}}"
+  expect kept(`{"x.y":1}`) == `the key "x.y" has a dot in it`
+  expect kept(`{"g":{".":1}}`) == `the key "." has a dot in it`
+}
+
+test "a group isn't an extra, and a line that can't be read is still refused" {
+  expect kept(`{"g":{},"h":{},"x":1}`) == `{"x":1}`
+  expect kept(`{"g":1}`) == "g has to be an object"
+  expect kept(`{"x":"\ud800"}`) == "a text has half of a surrogate pair"
+  expect kept(each(`{"x":1,"x":1}`, `{"x":{"y":1,"y":1}}`)) == "has a duplicate key in an object"
+}
+
+fn clash_of(extra: Str, place: Str) -> Text {
+  "this version has no field \"{extra}\", and as an extra it would clash with the target's {place}"
+}
+
+test "an extra can't be a field or a group of the target, or lie inside a field" {
+  value = each("1", "null", `{}`, `{"z":1}`)
+  expect kept(`{"b":` + value + "}") == clash_of("b", "field b")
+  expect kept(`{"g":{"y":` + value + "}}") == clash_of("g.y", "field g.y")
+  expect kept(`{"g":{"k":` + value + "}}") == clash_of("g.k", "group g.k")
+  expect kept(`{"h":{"z":` + value + "}}") == clash_of("h.z", "field h")
+  expect kept(`{"bb":1,"g":{"b":2,"k-":3}}`) == `{"bb":1,"g":{"b":2,"k-":3}}`
+}
