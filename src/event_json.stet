@@ -10,6 +10,7 @@ pub type Layout {
   pub readonly fields: Set<Text>,
   pub readonly groups: Set<Text>,
   has_extras: Bool = false,
+  shared_groups: Set<Text> = Set(),
 }
 
 pub fn Layout.new(fields: [Text]) -> Layout {
@@ -21,9 +22,10 @@ pub fn Layout.new(fields: [Text]) -> Layout {
   Layout { fields: Set.of(fields), groups }
 }
 
-// Any other key is read as if it were an `any` field.
-pub fn Layout.with_extras(fields: [Text]) -> Layout {
-  Layout { ..Layout(fields), has_extras: true }
+// Any other key is read as if it were an `any` field. But an object in the place of a group around
+// one of `neighbors` is read key by key, so that they can be written in the same group.
+pub fn Layout.with_extras(fields: [Text], neighbors: [Text]) -> Layout {
+  Layout { ..Layout(fields), has_extras: true, shared_groups: Layout(neighbors).groups }
 }
 
 // The parser can't read objects that are nested deeper than this. It passes them on as they are.
@@ -62,7 +64,7 @@ fn decode_group(node: json.Node, group: Str, layout: Layout, edit event: Event) 
       fail BadEvent { message: "the key {json.quote(member.name)} has a dot in it" }
     } else if layout.fields.has(name) {
       event.set(name, decode_value(member.value))
-    } else if layout.groups.has(name) {
+    } else if layout.groups.has(name) or layout.is_shared_group(name, member.value) {
       decode_group(member.value, name, layout, edit event)
     } else if layout.has_extras {
       event.set(name, decode_value(member.value))
@@ -70,6 +72,11 @@ fn decode_group(node: json.Node, group: Str, layout: Layout, edit event: Event) 
       fail BadEvent { message: "this version has no field {json.quote(name)}" }
     }
   }
+}
+
+// An empty object stays an extra, since it would vanish as a group.
+fn Layout.is_shared_group(self, name: Str, node: json.Node) -> Bool {
+  @shared_groups.has(name) and node.value() is :object(members) and members.count() > 0
 }
 
 fn decode_value(node: json.Node) -> Value {

@@ -44,3 +44,16 @@ test "an extra can't be a field or a group of the target, or lie inside a field"
   expect kept(`{"h":{"z":` + value + "}}") == clash_of("h.z", "field h")
   expect kept(`{"bb":1,"g":{"b":2,"k-":3}}`) == `{"bb":1,"g":{"b":2,"k-":3}}`
 }
+
+fn rejoined(line: Str) -> Text {
+  carried(["a"], Destination { fields: ["g.x", "g.h.y"], neighbors: ["g.x", "g.h.y"] }, line)
+}
+
+test "an object joins a neighbor's group only if none of it would be lost" {
+  line = `{"g":{"e":{},"h":{"z":{"b.":1,"a":2}}}}`
+  expect rejoined(line) == line
+  expect rejoined(`{"g":` + each(`{}`, "1", "null", "[1]") + "}") == clash_of("g", "group g")
+  expect rejoined(`{"g":{"z":1,"h":{}}}`) == clash_of("g.h", "group g.h")
+  expect rejoined(`{"g":{"h":{"y":1}}}`) == clash_of("g.h.y", "field g.h.y")
+  expect rejoined(`{"g":{"h.z":1}}`) == `the key "h.z" has a dot in it`
+}

@@ -565,3 +565,27 @@ test "a deleted field's value doesn't come back as the field that's recreated" w
     ]),
   }))
 }
+
+test "the reverse converter gives back an event whose extras were left behind by their group"
+    with scenarios {
+  original = text_of([`{"id":"P1","scan":{"at":"08:15","rssi":-70,"tags":{}}}`])
+  with_tool(() => {
+    write_file("history", renamed_group)
+    expect run_command("compile history 1:2 --out out").exit_code == 0
+    upgraded = run_command("convert out/1-to-2.json --keep-extras", input: original).stdout
+    expect run_command("convert out/2-to-1.json --keep-extras", input: upgraded)
+      == CommandResult { stdout: original }
+  })
+}
+
+test "an upgrade doesn't put fields in an extra's object" with scenarios {
+  line = `{"id":"P1","ts":"08:15","loc":"DE","st":10,"scan":{"rssi":-70}}`
+  with_tool(() => check_upgrade(parcel_history, "1", "3", [line], CommandResult {
+    exit_code: 1,
+    stderr: text_of([
+      `upgrades: line 1: this version has no field "scan", `
+        + "and as an extra it would clash with the target's group scan",
+      "upgrades: refused 1 event",
+    ]),
+  }))
+}

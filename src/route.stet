@@ -55,7 +55,11 @@ pub fn Route.fields(self) -> List<Text> {
 pub fn Route.destination(self) -> Destination {
   match self {
     :forward(converter) => Destination { fields: converter.formulas.keys() }
-    :backward(reverse) => Destination { fields: reverse.forward.source.fields.keys() }
+    :backward(reverse) => {
+      // An upgrade leaves extras behind in a group that it moves, and they have to rejoin it.
+      fields = reverse.forward.source.fields.keys()
+      Destination { fields, neighbors: fields }
+    }
   }
 }
 
