@@ -55,4 +55,4 @@
 ### Extras
 - An event is refused if one of its extras has the name of a field or a group of the version that it's going to, or lies inside such a field. That's so even if the field is optional and the event doesn't have it, since the extra would pass for it. A name that only the versions in between use is free.
 - Going back, an object rejoins the older version's group of its name if it isn't empty, and its keys could all be extras there. Otherwise the event is refused.
-- In an event with no stamp, a group that would hold the stamp may hold extras. If it's empty or isn't an object, the event is refused as it is without the option, since the stamp would change it.
+- In an event with no stamp, a group that would hold the stamp may hold extras. If it's empty or isn't an object, the event is still refused, since the stamp would change it.

@@ -1,7 +1,8 @@
 // Brings events of any version to one target version, by what each one's stamp says.
 import json
 import ./event { BadEvent, Event }
-import ./event_json { Layout }
+import ./event_json
+import ./extras { Carrier, Destination }
 import ./history { BadPair, History }
 import ./route { Route }
 import ./stamp { Stamp }
@@ -11,6 +12,7 @@ pub type Feed {
   target: Size,
   stamp: Stamp,
   unstamped: Text?,
+  keeps_extras: Bool,
   // A version is compiled when its first event arrives. It has none if it can't reach the target.
   lanes: Map<Text, Lane?> = Map(),
   tallies: Map<Text, Tally> = Map(),
@@ -19,8 +21,8 @@ pub type Feed {
   claim every version, lane in @lanes { is_lane_of(lane, @history, version, @target) }
 
 // How one version's events are read and converted. Only an event that has the stamp may have the
-// groups that are there just to hold it.
-type Lane { route: Route, with_stamp: Layout, without_stamp: Layout }
+// groups that are there just to hold it, unless they hold extras.
+type Lane { route: Route, with_stamp: Carrier, without_stamp: Carrier }
 
 spec fn is_lane_of(lane: Lane?, history: History, version: Str, target: Int) -> Bool {
   any from in 0..history.versions.size {
@@ -31,10 +33,16 @@ spec fn is_lane_of(lane: Lane?, history: History, version: Str, target: Int) -> 
 
 type Tally { met: Int = 0, converted: Int = 0 }
 
-pub fn Feed.new(take history: History, target: Str, take stamp: Stamp, unstamped: Str?) -> Feed {
+pub fn Feed.new(
+  take history: History,
+  target: Str,
+  take stamp: Stamp,
+  unstamped: Str?,
+  keeps_extras: Bool,
+) -> Feed {
   at = history.position(target)
   if unstamped is some(version) { _ = history.position(version) }
-  Feed { history, target: at, stamp, unstamped }
+  Feed { history, target: at, stamp, unstamped, keeps_extras }
 }
 
 // Returns the line's event in the target version, stamped with that version's name.
@@ -61,13 +69,17 @@ pub fn Feed.convert(edit self, line: [u8]) -> Event {
     message: "there's no way back from version {version} to {target}, since information is lost",
   }
 
-  var event =
-    event_json.read(document, if stamped is none { lane.without_stamp } else { lane.with_stamp })
-  event.set(@stamp.name, :missing)
-  var converted = lane.route.convert(event)
-  converted.set(@stamp.name, :text(target))
+  carrier = if stamped is none { lane.without_stamp } else { lane.with_stamp }
+  printed = carrier.convert(document, fields => {
+    var event = fields
+    event.set(@stamp.name, :missing)
+    var converted = lane.route.convert(event)
+    converted.set(@stamp.name, :text(target))
+    converted
+  })
+
   tally.converted += 1
-  converted
+  printed
 }
 
 // Says what has become of each version's events so far, in the order of the history.
@@ -89,10 +101,21 @@ fn Feed.prepare(edit self, version: Str) {
     fail BadEvent { message: "there's no version {json.quote(version)}" }
   }
 
-  @lanes[version] = Route.of(@history, from, @target).map(route => Lane(route, @stamp))
+  @lanes[version] =
+    Route.of(@history, from, @target).map(route => Lane(route, @stamp, @keeps_extras))
 }
 
-fn Lane.new(take route: Route, stamp: Stamp) -> Lane {
+fn Lane.new(take route: Route, stamp: Stamp, keeps_extras: Bool) -> Lane {
   fields = route.fields()
-  Lane { route, with_stamp: Layout(fields + [stamp.name]), without_stamp: Layout(fields) }
+  destination = if keeps_extras { beside_stamp(route.destination(), stamp) } else { none }
+  Lane {
+    route,
+    with_stamp: Carrier(fields + [stamp.name], destination),
+    without_stamp: Carrier(fields, destination),
+  }
+}
+
+// Every printed event has the stamp, so an extra may share its groups but can't take its place.
+fn beside_stamp(to: Destination, stamp: Stamp) -> Destination {
+  Destination { fields: to.fields + [stamp.name], neighbors: to.neighbors + [stamp.name] }
 }

@@ -1,8 +1,14 @@
 import ./parser
 
-fn feed_of(text: Str, target: Str, stamp: Str, unstamped: Str? = none) -> Feed {
+fn feed_of(
+  text: Str,
+  target: Str,
+  stamp: Str,
+  unstamped: Str? = none,
+  keeps_extras: Bool = false,
+) -> Feed {
   history = parser.parse(text)
-  Feed(history, target, Stamp(stamp, history), unstamped)
+  Feed(history, target, Stamp(stamp, history), unstamped, keeps_extras)
 }
 
 fn fed(edit feed: Feed, line: Str) -> Text {
@@ -48,4 +54,26 @@ test "a line only counts under the unstamped version if it's an event with no st
   for line in untold { _ = fed(edit feed, line) }
   for line in unstamped { _ = fed(edit feed, line) }
   expect feed.counts() == ["version 1: 1 converted, 1 refused", "no version: 6 refused"]
+}
+
+test "extras may share the stamp's groups, but can't take their place" {
+  var feed = feed_of("version 1  field a text", "1", "g.h.v", unstamped: "1", keeps_extras: true)
+  stamp = each("", `"v":1,`)
+  expect fed(edit feed, `{"a":"x","g":{"k":{},"h":{` + stamp + `"w":2}}}`)
+    == `{"a":"x","g":{"h":{"v":"1","w":2},"k":{}}}`
+  expect fed(edit feed, `{"a":"x","g":{"h":{` + stamp + `"k.l":1}}}`)
+    == `the key "k.l" has a dot in it`
+
+  value = each(`{}`, "1", "null", "[]")
+  expect fed(edit feed, `{"a":"x","g":` + value + "}").ends_with("the target's group g")
+  expect fed(edit feed, `{"a":"x","g":{"k":1,"h":` + value + "}}")
+    .ends_with("the target's group g.h")
+}
+
+test "an extra in the stamp's group can't pass for a later field there" {
+  var feed =
+    feed_of("version 1  field a text  version 2  add g.b any", "2", "g.v", keeps_extras: true)
+  expect fed(edit feed, `{"a":"x","g":{"v":1,"c":2}}`) == `{"a":"x","g":{"c":2,"v":"2"}}`
+  expect fed(edit feed, `{"a":"x","g":{"v":1,"b":2}}`).ends_with("the target's field g.b")
+  expect feed.counts() == ["version 1: 1 converted, 1 refused"]
 }

@@ -41,6 +41,7 @@ data FeedOptions {
   unstamped: Text?,    // the version of events that have no stamp (default: refuse them)
   rejects: cli.File?,  // the file to replace with the refused lines
   counts: Bool,        // end with each version's numbers of converted and refused events
+  keep_extras: Bool,   // carry along the keys that an event's version doesn't have
 }
 
 Command is cli.Cli
@@ -211,7 +212,9 @@ fn start_feed(file: cli.File, target: Str, options: FeedOptions) -> Feed {
     fail Failure { message: "bad stamp: {bad.message}" }
   }
 
-  Feed(whole, target, stamp, options.unstamped) catch bad { fail Failure { message: bad.message } }
+  Feed(whole, target, stamp, options.unstamped, options.keep_extras) catch bad {
+    fail Failure { message: bad.message }
+  }
 }
 
 fn feed_events(file: cli.File, target: Str, options: FeedOptions) -> u8 {

@@ -589,3 +589,56 @@ test "an upgrade doesn't put fields in an extra's object" with scenarios {
     ]),
   }))
 }
+
+test "feed carries extras with --keep-extras, and refuses them without it" with scenarios {
+  input = text_of([
+    `{"v":1,"id":"P1","ts":"08:15","loc":"DE/HAM","st":10,"battery":80,`
+      + `"geo":{"lon": 9.90, "lat": 53.5}}`,
+    `{"v":3,"parcel":"P2","scan":{"rssi":-70,"at":"08:16","country":"FR"},"service":"express",`
+      + `"status":"DEP"}`,
+    `{"v":2,"parcel":"P3","ts":"08:17","loc":"NL/AMS","status":"DL"}`,
+    `{"v":6,"parcel":"P4","scan":{"at":"08:18","country":"DE"},"service":"standard",`
+      + `"status":"delivered","operator":"acme","tags":{},"Battery Level":null}`,
+  ])
+
+  printed: List<Text> = [
+    `{"battery":80,"geo":{"lon":9.90,"lat":53.5},"operator":"in_house","parcel":"P1",`
+      + `"scan":{"at":"08:15","country":"DE","depot":"HAM"},"service":"standard",`
+      + `"status":"picked_up","v":"6"}`,
+    `{"operator":"in_house","parcel":"P2","scan":{"at":"08:16","country":"FR","rssi":-70},`
+      + `"service":"express","status":"in_transit","v":"6"}`,
+    `{"operator":"in_house","parcel":"P3","scan":{"at":"08:17","country":"NL","depot":"AMS"},`
+      + `"service":"standard","status":"delivered","v":"6"}`,
+    `{"Battery Level":null,"operator":"acme","parcel":"P4","scan":{"at":"08:18","country":"DE"},`
+      + `"service":"standard","status":"delivered","tags":{},"v":"6"}`,
+  ]
+
+  with_tool(() => {
+    for lines in [input, text_of(printed)] {
+      expect run_command("feed parcel 6 --stamp v --keep-extras", input: lines)
+        == CommandResult { stdout: text_of(printed) }
+    }
+
+    strict = run_command("feed parcel 6 --stamp v", input)
+    expect strict.exit_code == 1 and strict.stdout == text_of(printed[2..3])
+    expect strict.stderr.ends_with("upgrades: refused 3 events\n")
+  })
+}
+
+test "the stamp's group keeps its extras, whether or not the event was stamped" with scenarios {
+  input = text_of([
+    `{"meta":{"v":2,"fw":"4.1"},"parcel":"P1","ts":"08:15","loc":"DE","status":"PU"}`,
+    `{"meta":{"fw":"1.0"},"id":"P2","ts":"08:16","loc":"FR","st":40}`,
+  ])
+
+  with_tool(() => {
+    expect run_command("feed parcel 2 --stamp meta.v --unstamped 1 --counts --keep-extras", input)
+      == CommandResult {
+        stdout: text_of([
+          `{"loc":"DE","meta":{"fw":"4.1","v":"2"},"parcel":"P1","status":"PU","ts":"08:15"}`,
+          `{"loc":"FR","meta":{"fw":"1.0","v":"2"},"parcel":"P2","status":"DL","ts":"08:16"}`,
+        ]),
+        stderr: "version 1: 1 converted, 0 refused\nversion 2: 1 converted, 0 refused\n",
+      }
+  })
+}
