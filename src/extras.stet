@@ -26,7 +26,9 @@ pub fn Carrier.convert(
   event = event_json.read(document, @source)
   target = @target else return convert(event)
   (fields, extras) = separate(event, @source)
-  combine(convert(fields), extras, target)
+  var printed = combine(convert(fields), extras, target)
+  pack_lost_groups(edit printed, extras, target)
+  printed
 }
 
 // Returns the event's fields, and its extras.
@@ -64,4 +66,18 @@ fn clash(extra: Str, kind: Str, place: Str) -> BadEvent {
     message: "this version has no field {json.quote(extra)}, and as an extra it would clash with "
       + "the target's {kind} {place}",
   }
+}
+
+// The target version reads a group that it lacks as one extra, which sorts by the group's own name.
+// Packing it now keeps a second run from changing the order.
+fn pack_lost_groups(edit event: Event, extras: Event, target: Layout) {
+  var packs = Map<Text, Event>()
+  for name, value in extras.values {
+    groups = names.groups_around(name)
+    lost = groups.first_where(group => not target.groups.has(group)) else continue
+    event.set(name, :missing)
+    packs.get_or_insert(lost, Event.new()).set(name[lost.size + 1..], value)
+  }
+
+  for group, pack in packs { event.set(group, :other(event_json.encode(pack))) }
 }

@@ -57,3 +57,23 @@ test "an object joins a neighbor's group only if none of it would be lost" {
   expect rejoined(`{"g":{"h":{"y":1}}}`) == clash_of("g.h.y", "field g.h.y")
   expect rejoined(`{"g":{"h.z":1}}`) == `the key "h.z" has a dot in it`
 }
+
+test "whatever's left behind in a group is written as the target would write it again" (
+  members: List<(u8, Text, json.Sample)>,
+) {
+  target = Destination { fields: ["g.x"] }
+  var event = Event.new()
+  for (index, key, sample) in members {
+    group = ["", "g.", "g.h.", "k.", "k.m."][Int(index) % 5]
+    tree = sample.tree()
+    event.set(
+      "{group}{["h-", "k ", "m!", "z"][Int(index) % 4]}{key.replace(".", "")}",
+      :other(tree.root().json()),
+    )
+  }
+
+  line = event_json.encode(event)
+  once = carried(["g.x", "g.h.x", "k.m.x"], target, line)
+  expect json.parse(once).root().equals(json.parse(line).root())
+  expect carried(target.fields, target, once) == once
+}

@@ -642,3 +642,19 @@ test "the stamp's group keeps its extras, whether or not the event was stamped" 
       }
   })
 }
+
+test "a group that's left behind is printed where a second feed would put it" with scenarios {
+  event = `"id":"P1","scan":{"rssi":-70,"at":"08:15","a-b":1},"scan-id":7,"seen-id":8`
+  fields = `"id":"P1","scan":{"a-b":1,"rssi":-70},"scan-id":7,"seen-id":8,"seen":{"at":"08:15"}`
+  printed = text_of([`{` + fields + `,"v":"2"}`])
+  with_tool(() => {
+    check_upgrade(renamed_group, "1", "2", ["\{{event}}"], CommandResult {
+      stdout: "\{{fields}}\n",
+    })
+
+    for input in [`{"v":1,` + event + "}", printed] {
+      expect run_command("feed history 2 --stamp v --keep-extras", input)
+        == CommandResult { stdout: printed }
+    }
+  })
+}
