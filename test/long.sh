@@ -34,3 +34,11 @@ yes '{"a":"y1","v":"5000"}
 {"a":"x2","v":"5000"}' | head -n 750000 | cmp - printed
 grep 5001 events | cmp - rejects
 [ "$(tail -n 1 errors)" = 'no version: 250000 refused' ]
+
+# One event with 300,000 extras, in a group that stays, one that's left behind and at the top.
+echo "keeping many extras"
+echo 'version 1 field g.a text field h.a text  version 2 rename h to k' > history
+members=$(seq -w 100000 | sed 's|.*|"x&":{}|' | paste -s -d , -)
+printf '{"g":{"a":"",%s},"h":{"a":"",%s},"v":"1",%s}\n' "$members" "$members" "$members" > event
+timeout 30 "$PROGRAM" feed history 2 event --stamp v --keep-extras > printed
+timeout 30 "$PROGRAM" feed history 1 printed --stamp v --keep-extras | cmp - event

@@ -1,16 +1,18 @@
 #!/usr/bin/env python3
 """Compares the built program with a model that shares no code with it, on random histories.
 
-The model is in language.py, and histories.py draws what it's tried on.
+The model is in language.py and extras.py, and histories.py draws what it's tried on.
 """
+import json
 import os
 import re
 import subprocess
 from itertools import product
 from pathlib import Path
 
+import extras
 from histories import VALUES, History
-from language import MISSING, Raw, fits, leaves, nested, read, spell
+from language import MISSING, Field, Mistake, Raw, fits, leaves, nested, read, spell
 
 REFUSED = "refused"
 SKIPPED = "skipped"
@@ -198,6 +200,76 @@ def check_feed(history, stamp):
     assert outcomes(command, printed) == printed
 
 
+def carried(*arguments):
+    try:
+        return extras.carried(*arguments)
+    except Mistake:
+        return REFUSED
+
+
+def check_kept(command, cases):
+    """Runs the command with --keep-extras. Returns the pairs of a line and what it printed."""
+    found = outcomes((*command, "--keep-extras"), [line for line, _ in cases])
+    for (line, expected), outcome in zip(cases, found):
+        assert outcome == expected, (command, line, expected, outcome)
+    return [(line, outcome) for line, outcome in cases if outcome != REFUSED]
+
+
+def check_pair_with_extras(history, old, new):
+    older, newer = history.fields[old], history.fields[new]
+    forward, backward = [], []
+    for _ in range(100):
+        event = history.event(old)
+        upgraded = history.upgraded(event, old, new)
+        drawn = extras.draw(history.random, leaves(older))
+        forward.append((extras.line_of(event, drawn), carried(upgraded, drawn, newer)))
+        drawn = extras.draw(history.random, leaves(newer))
+        restored = carried(event, drawn, older, leaves(older))
+        backward.append((extras.line_of(upgraded, drawn), restored))
+
+    check_kept(("replay", "history", f"{old}:{new}"), forward)
+    printed = check_kept(("convert", f"out/{old}-to-{new}.json"), forward)
+    reverse = f"out/{new}-to-{old}.json"
+    if os.path.exists(reverse):
+        check_kept(("convert", reverse), backward + [(after, before) for before, after in printed])
+
+
+def has_key(node, keys):
+    for key in keys:
+        if not isinstance(node, dict) or key not in node:
+            return False
+        node = node[key]
+    return True
+
+
+def check_feed_with_extras(history, stamp):
+    if any(clashes(stamp, fields) for fields in history.fields):
+        return
+
+    versions = range(len(history.fields))
+    target, unstamped, other = history.random.choices(versions, k=3)
+    names = leaves(history.fields[target])
+    fields = nested({**names, stamp: Field("text", frozenset())})
+    cases = []
+    for version, value in [(unstamped, MISSING), (target, str(target)), (other, str(other))]:
+        own = [*leaves(history.fields[version])] + [stamp] * (value is not MISSING)
+        shared = [stamp, *names] if version > target else [stamp]
+        for event, outcome in feed_cases(history, version, target):
+            drawn = extras.draw(history.random, own)
+            if outcome != REFUSED:
+                converted = nested({**leaves(outcome), stamp: str(target)})
+                outcome = carried(converted, drawn, fields, shared)
+            line = extras.line_of(nested({**leaves(event), stamp: value}), drawn)
+            # A drawn key may happen to be the stamp, and then it's no extra.
+            if has_key(json.loads(line), stamp.split(".")) == (value is not MISSING):
+                cases.append((line, outcome))
+
+    history.random.shuffle(cases)
+    command = ("feed", "history", str(target), "--stamp", stamp)
+    printed = check_kept((*command, "--unstamped", str(unstamped)), cases)
+    check_kept(command, [(line, line) for _, line in printed])
+
+
 def check(seed, versions, event_count, is_lossless):
     print(f"seed {seed}, with {versions} versions", flush=True)
     history = History(seed, versions, is_lossless)
@@ -208,6 +280,8 @@ def check(seed, versions, event_count, is_lossless):
     check_mistakes(history)
     for stamp in ["m.v", *history.random.sample(STAMPS, 2)]:
         check_feed(history, stamp)
+    check_pair_with_extras(history, middle, later)
+    check_feed_with_extras(history, history.random.choice(["m.v", "g.v", "g.h.v", "k.m.n.v", "v"]))
 
 
 for seed in range(120):
