@@ -12,11 +12,26 @@ pub type Layout {
   has_extras: Bool = false,
   shared_groups: Set<Text> = Set(),
 }
+  claim every group: Text {
+    @groups.has(group) == any field in @fields { names.is_inside(field, group) }
+  }
 
 pub fn Layout.new(fields: [Text]) -> Layout {
   var groups = Set<Text>()
-  for field in fields {
-    for group in names.groups_around(field) { groups.add(group) }
+  for at, field in fields {
+    invariant every group: Text {
+      groups.has(group) == any earlier in fields[..at] { names.is_inside(earlier, group) }
+    }
+
+    spec before = groups
+    around = names.groups_around(field)
+    for count, group in around {
+      invariant every name: Text {
+        groups.has(name) == (before.has(name) or around[..count].has(name))
+      }
+
+      groups.add(group)
+    }
   }
 
   Layout { fields: Set.of(fields), groups }

@@ -4,6 +4,7 @@ import json
 import ./event { BadEvent, Event }
 import ./event_json { Layout }
 import ./names
+import ./value { Value }
 
 // The version that extras are carried into. They may share a group with `neighbors`, which are some
 // of its fields, even if their own version doesn't have that group.
@@ -33,17 +34,63 @@ pub fn Carrier.convert(
 
 // Returns the event's fields, and its extras.
 fn separate(take event: Event, source: Layout) -> (Event, Event) {
+  claim every name: Text {
+    value = (old event).get(name)
+    (result.0.get(name), result.1.get(name))
+      == if source.fields.has(name) { (value, Value.missing) } else { (Value.missing, value) }
+  }
+
   var extras = Event.new()
   for name, value in event.values {
+    invariant every other: Text {
+      extras.get(other)
+        == if _rest.has(other) or source.fields.has(other) {
+          Value.missing
+        } else {
+          event.get(other)
+        }
+    }
+
     if not source.fields.has(name) { extras.set(name, value) }
   }
 
-  for name, _ in extras.values { event.set(name, :missing) }
+  for name, _ in extras.values {
+    invariant every other: Text {
+      event.get(other)
+        == if extras.values.has(other) and not _rest.has(other) {
+          Value.missing
+        } else {
+          (old event).get(other)
+        }
+    }
+
+    event.set(name, :missing)
+  }
 
   (event, extras)
 }
 
+// Says whether the name is a field or a group of the target, or lies inside one of its fields.
+spec fn is_taken(name: Text, target: Layout) -> Bool {
+  any field in target.fields { names.is_at(field, name) or names.is_inside(name, field) }
+}
+
 fn combine(take converted: Event, extras: Event, target: Layout) -> Event {
+  claim fails == any name, _ in extras.values { is_taken(name, target) }
+
+  // Each extra arrives with its own name and value, and nothing else is touched.
+  claim every name: Text {
+    if succeeds {
+      result.get(name)
+        == if extras.values.has(name) { extras.get(name) } else { (old converted).get(name) }
+    }
+  }
+
+  // No field gets its value from an extra, not even one that would otherwise be missing.
+  claim every field in target.fields {
+    if succeeds { result.get(field) == (old converted).get(field) }
+  }
+
   for name, value in extras.values {
     check_free(name, target)
     converted.set(name, value)
@@ -54,6 +101,8 @@ fn combine(take converted: Event, extras: Event, target: Layout) -> Event {
 
 // This goes by the version and not the event, or an extra could pass for a field that's missing.
 fn check_free(name: Str, target: Layout) {
+  claim fails == is_taken(name, target)
+
   if target.fields.has(name) { fail clash(name, "field", name) }
   if target.groups.has(name) { fail clash(name, "group", name) }
   if names.groups_around(name).first_where(group => target.fields.has(group)) is some(field) {

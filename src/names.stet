@@ -2,6 +2,8 @@
 
 // Returns the groups around a field, from the outermost in: "a" and "a.b" for "a.b.c".
 pub fn groups_around(name: Str) -> List<Str> {
+  claim every group: Text { result.has(group) == is_inside(name, group) }
+
   var groups = List<Str>()
   for at, byte in name.bytes {
     if byte == '.' { groups.push(name[..at]) }

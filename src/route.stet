@@ -53,6 +53,15 @@ pub fn Route.fields(self) -> List<Text> {
 
 // Returns the version that the route ends at.
 pub fn Route.destination(self) -> Destination {
+  // No field is left out, so an extra that clashes with none of these can't overwrite one.
+  claim every event: Event {
+    every converted: Event {
+      if @turns(event, converted) {
+        every name, _ in converted.values { result.fields.has(name) }
+      }
+    }
+  }
+
   match self {
     :forward(converter) => Destination { fields: converter.formulas.keys() }
     :backward(reverse) => {
