@@ -1,7 +1,7 @@
 # Notes
 
 ## Open questions
-- **Should an extra's object be merged into a group that a later version adds?** If a version has no group `scan`, its extra is all of `"scan":{"rssi":-70}`. Putting `scan.at` beside `rssi` would change that value, so the upgrade is refused, by rule 9. That includes an event which has gone back from the later version with `scan.rssi` in it.
+- **Should an extra's object be merged into a group that a later version adds?** If a version has no group `scan`, its extra is all of `"scan":{"rssi":-70}`. Putting `scan.at` beside `rssi` would change that value, so the upgrade is refused, by rule 9. That includes an event which has gone back from the later version with `scan.rssi` in it. But in a feed whose stamp is `scan.by`, each key of `scan` is an extra by itself, so the same event is upgraded there, though `convert` refuses it. I read that as part of rule 6's "apart from its stamp".
 - **Is it right that a reverse converter does merge one?** Once the group `scan` has been renamed, the `scan.rssi` that's left behind is read as the extra `scan`. Rules 3 and 9 clash there, and rule 3 is kept: going back, the object's keys rejoin the older version's group.
 - **May a group that's left behind be ordered by its own name?** By whole names, `scan-id` comes before `scan.rssi`. But if the target has no group `scan`, a second `feed` reads that as one extra, and would put it first. Rule 8 is kept, so every command puts it there the first time.
 

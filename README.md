@@ -41,7 +41,7 @@ Part of the example's report:
 
 ## A mixed feed
 
-    feed HISTORY TARGET [EVENTS] --stamp NAME [--unstamped VERSION] [--rejects FILE] [--counts]
+    feed HISTORY TARGET [EVENTS] --stamp NAME [--unstamped VERSION] [--rejects FILE] [--counts] [--keep-extras]
 
 Each event says its version in the key NAME, as a text or a number that's spelled like the version's name. `feed` prints each in version TARGET, in the order that they came, and stamps it with TARGET. An older event goes through the direct converter, and one of TARGET itself is checked. A newer one goes back through the reverse converter, and is refused if there's none or if that refuses it.
 
@@ -64,8 +64,21 @@ Each event says its version in the key NAME, as a text or a number that's spelle
 | `--unstamped VERSION` | Gives the version of events that have no stamp. Without it, they're refused. |
 | `--rejects FILE` | Replaces FILE with the refused lines, byte for byte, so that they can be mended and fed again. It can't be the history, the events or the output. |
 | `--counts` | Ends by saying how many events of each version were converted and refused, on standard error. |
+| `--keep-extras` | Lets [a vendor's extra keys](#a-vendors-extra-keys) through. |
 
 A run that can't start exits with 2, prints no event and leaves FILE as it was.
+
+## A vendor's extra keys
+
+An event with a field too many is refused. With `--keep-extras`, `convert`, `replay` and `feed` carry such keys into the printed event instead, in either direction. Converters needn't be compiled again.
+
+    $ echo '{"id":"P1","ts":"08:15","loc":"DE","st":10,"battery":80,"geo":{"lon": 9.90}}' |
+        tmp/main convert tmp/converters/1-to-3.json --keep-extras
+    {"battery":80,"geo":{"lon":9.90},"parcel":"P1","scan":{"at":"08:15","country":"DE"},"service":"standard","status":"PU"}
+
+An extra is a key that's neither a field nor a group of the event's own version, and isn't the stamp. It may be at the top, in one of that version's groups or in a group that holds the stamp. Its key may have any character but a dot, and its value is any JSON, written as an `any` value is. The history's changes don't act on it, so `scan.rssi` stays `scan.rssi` when the group `scan` is renamed, and a reverse converter puts the two together again.
+
+An extra is never dropped, and never passes for a field. So an event is refused if an extra has the name of a field or a group of the version that it's going to, or lies inside such a field. In the example, a version 1 event can't take an extra `service` or `scan` to version 3.
 
 ## Writing a history
 
@@ -113,6 +126,11 @@ Proved of `feed`, for an event whose stamp has been read and taken off:
 - That converter gives an older event what applying the changes between the two does, and accepts it if it fits its version. It only turns a newer event into the one that upgrades to it.
 - The target's own converter accepts every such result, and changes nothing in it.
 
+Proved of `--keep-extras`, for the steps between reading an event and writing it:
+- Setting the extras aside leaves exactly the fields of the event's version, with their values.
+- Putting them back gives each its own name and value, and changes or fills no field of the target. It refuses the event just when an extra has the name of one of the target's fields or groups, or lies inside a field.
+- A converter's list of the target's fields has every field that it can write.
+
 Proved of the loop that `convert`, `replay` and `feed` share:
 - Unless reading or writing fails, it reads the input to its end. Each line that isn't blank is converted and passed on to be printed, or else passed on to be refused, as it was read and with its own number. That happens once, and before the next line is read.
 - The exit code isn't 0 if a line couldn't be read, converted or printed.
@@ -129,11 +147,12 @@ Only tested:
 - Reading and writing events and converter files, cutting the input into lines, and printing a refusal.
 - That each command uses the pair or the converter that it was given, and that `replay` refuses the same events as `convert`.
 - Which stamps `feed` allows, reading a stamp, taking it off and putting it on, and so that the printed lines can be fed in again. NOTES.md has a rare exception.
+- That each command runs those steps for extras around its converter, with the right versions' fields. Also reading and writing extras, which includes a group that they're left behind in or rejoin, and so that they survive a round trip or a second feed.
 - That `feed` prints what the converter gives, that it goes back wherever `compile` offers a reverse converter, its counts, and writing its rejects file.
 - That the report has an entry for each field, and the rest of its words, such as where a field goes.
 - That a reported loss is real, and so that a pair which loses nothing does get a reverse converter. NOTES.md has a rare exception.
 - That `compile` writes a reverse converter only when one can be built, and leaves no outdated one beside a new converter.
 
-[test/model.py](test/model.py) compares the built program with an independent model, on random histories of up to 10,000 versions. It draws every statement and type, groups, mistaken statements and pairs that start at later versions. It sends mixes of good and bad lines in both directions, and checks each report against what becomes of the field's values. It also sends mixed feeds, checks their rejects and counts, and feeds the output in again.
+[test/model.py](test/model.py) compares the built program with an independent model, on random histories of up to 10,000 versions. It draws every statement and type, groups, mistaken statements and pairs that start at later versions. It sends mixes of good and bad lines in both directions, and checks each report against what becomes of the field's values. It also sends mixed feeds, checks their rejects and counts, and feeds the output in again. It does so with extras too, whose names often clash with the versions' own.
 
-Speed, measured by hand: a million of the example's events convert in about a second. A million mixed ones take 1.2 times as long in `feed`, which holds one line at a time and only compiles the versions that it meets. Compiling takes time that grows with the square of the number of fields, or of the changes to one field: 20,000 renamed fields take 3 s, and 10,000 mappings of one field up to 4 s. A split into 50 fields takes three times as long in `convert` as in `replay`.
+Speed, measured by hand: a million of the example's events convert in about a second. A million mixed ones take 1.2 times as long in `feed`, which holds one line at a time and only compiles the versions that it meets. Two extras in each event make a run take about 1.6 times as long. Compiling takes time that grows with the square of the number of fields, or of the changes to one field: 20,000 renamed fields take 3 s, and 10,000 mappings of one field up to 4 s. A split into 50 fields takes three times as long in `convert` as in `replay`.

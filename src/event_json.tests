@@ -23,6 +23,11 @@ test "a value may be nested deeper than the parser reads" {
   expect rewritten(line) == line
 }
 
+test "an extra may be nested as deeply" {
+  line = `{"x":` + "[".repeat(20_000) + "]".repeat(20_000) + "}"
+  expect encode(decode(line, Layout.with_extras(fields, []))) == line
+}
+
 test "a line that can't be read without loss is refused" {
   expect rewritten(`{"b":1}`) == `this version has no field "b"`
   expect rewritten(`{"":{"a":1}}`) == `this version has no field ""`
