@@ -101,6 +101,8 @@ Declare codes as `codes` where you can. On a `text` field, `"DL" => "delivered"`
 
 ## What's proved, and what's tested
 
+Here an event means its version's own fields. A stamp or extras are only covered where they're named.
+
 Proved for every list of changes and every event, from when they've been read until the result is written:
 - A direct converter accepts exactly the events that fit its version, and gives the same record as applying every change in order.
 - What a field held when it was deleted has no effect on any field afterwards, even one with the same name.
@@ -108,11 +110,11 @@ Proved for every list of changes and every event, from when they've been read un
 - Joining the halves of a split gives the whole text back.
 
 Proved of versions and pairs:
-- A pair is accepted only if both its versions exist and are in order, and is never refused then. It gets the older version's format, and exactly the changes between the two.
-- A later version's field allows the values of its type, its declared codes and whatever an older value turns into, and nothing else.
+- A pair is accepted exactly when both its versions exist and the older comes first. It gets the older version's format, and exactly the changes between the two.
+- After a change, a field allows whatever its earlier values turn into, and any codes that the change declares. A `text` or `any` field also allows every value of that type. Nothing else is allowed.
 - An upgraded event fits the newer version, and upgrading it further is the same as upgrading the original all the way.
 
-Proved of the single changes that a statement is broken into, once its names have been read:
+Proved of a change to several fields, once it has been read and accepted:
 - Deleting a group removes every field in it, and no other.
 - Moving a group takes each field's value to its new name, leaves none behind and touches nothing else.
 - A split replaces a field with any number of parts, and touches nothing else. Each part gets its own piece, and the last gets all that's left.
@@ -121,36 +123,38 @@ Proved of the report's text:
 - If a field's entry says "survives", no two events that differ in that field upgrade to the same one.
 - If the report ends with "nothing is lost", that's true of every field.
 
-Proved of `feed`, for an event whose stamp has been read and taken off:
-- The only converter that it can go through is one between its own version and the target, whatever came before it in the feed.
-- That converter gives an older event what applying the changes between the two does, and accepts it if it fits its version. It only turns a newer event into the one that upgrades to it.
-- The target's own converter accepts every such result, and changes nothing in it.
+Proved of `feed`, once it has decided which version an event has:
+- The event can only go through the converter from that version to the target, whatever came before it in the feed.
+- That converter accepts an older event that fits its version, and gives the same record as applying each change up to the target. If it takes a newer event back, upgrading the result gives that event again.
+- Converting the result again, as an event of the target version, succeeds and changes nothing.
 
-Proved of `--keep-extras`, for the steps between reading an event and writing it:
-- Setting the extras aside leaves exactly the fields of the event's version, with their values.
-- Putting them back gives each its own name and value, and changes or fills no field of the target. It refuses the event just when an extra has the name of one of the target's fields or groups, or lies inside a field.
-- A converter's list of the target's fields has every field that it can write.
+With `--keep-extras`, no event is printed with an extra missing or changed. Two steps of that are proved, and the rest is only tested:
+- Setting the extras aside, before converting, loses and changes no field and no extra.
+- Putting them back gives each its own name and value, and changes or fills no field of the target. This step refuses the event exactly when an extra has the name of one of the target's fields or groups, or lies inside a field.
 
-Proved of the loop that `convert`, `replay` and `feed` share:
-- Unless reading or writing fails, it reads the input to its end. Each line that isn't blank is converted and passed on to be printed, or else passed on to be refused, as it was read and with its own number. That happens once, and before the next line is read.
+Proved of how `convert`, `replay` and `feed` go through their input:
+- Unless reading or writing fails, they read it to its end. For a file, that's where it ended when it was opened: events that are added during the run are left out, with no warning.
+- Each line that isn't blank is dealt with once, and in order. Either its converted event is sent to be printed, or the line is sent to be refused, unchanged and with its own number.
 - The exit code isn't 0 if a line couldn't be read, converted or printed.
 
 Proved of `compile`: it prints nothing on standard output until it has saved or removed its last file.
 
 The proofs don't rule out a crash, which ends the run with a failing exit code.
 
-Checked on every event: a reverse converter upgrades its answer again, and refuses the event unless that gives exactly what it was given.
+Checked on every event: a reverse converter upgrades its answer again, and refuses the event unless that gives exactly the fields that it was given. Extras aren't part of that check. In the example, a version 3 event with `scan.rssi` goes back to version 1, and is then refused on its way up again.
 
 Only tested:
 - Reading a history's text into its versions, the new name that a `rename` stands for, and which histories are refused.
 - That each single change does what the table above says, such as where one split cuts a text, and which values `text`, `any` and `codes` stand for.
-- Reading and writing events and converter files, cutting the input into lines, and printing a refusal.
-- That each command uses the pair or the converter that it was given, and that `replay` refuses the same events as `convert`.
-- Which stamps `feed` allows, reading a stamp, taking it off and putting it on, and so that the printed lines can be fed in again. NOTES.md has a rare exception.
-- That each command runs those steps for extras around its converter, with the right versions' fields. Also reading and writing extras, which includes a group that they're left behind in or rejoin, and so that they survive a round trip or a second feed.
+- Reading and writing events and converter files, cutting the input into lines, telling which are blank, and printing a refusal.
+- That each command uses the pair, the target or the converter that it was given, and that `replay` refuses the same events as `convert`.
+- Which stamps `feed` allows, telling an event's version from its stamp or `--unstamped`, and taking the stamp off and putting it on.
+- That the lines which `feed` prints can be fed in again, and stay the same. NOTES.md has a rare exception.
+- Reading and writing extras, and that each command sets them aside and puts them back by the right versions' fields.
+- That an extra is kept when its group is moved or deleted, and rejoins the group on the way back.
 - That `feed` prints what the converter gives, that it goes back wherever `compile` offers a reverse converter, its counts, and writing its rejects file.
 - That the report has an entry for each field, and the rest of its words, such as where a field goes.
-- That a reported loss is real, and so that a pair which loses nothing does get a reverse converter. NOTES.md has a rare exception.
+- That a reported loss is real, and that a pair which loses nothing does get a reverse converter. NOTES.md has a rare exception.
 - That `compile` writes a reverse converter only when one can be built, and leaves no outdated one beside a new converter.
 
 [test/model.py](test/model.py) compares the built program with an independent model, on random histories of up to 10,000 versions. It draws every statement and type, groups, mistaken statements and pairs that start at later versions. It sends mixes of good and bad lines in both directions, and checks each report against what becomes of the field's values. It also sends mixed feeds, checks their rejects and counts, and feeds the output in again. It does so with extras too, whose names often clash with the versions' own.
