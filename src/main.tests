@@ -142,6 +142,23 @@ test "a CR is only part of a line's ending if an LF follows it" with scenarios {
   })
 }
 
+test "a lone CR ends a comment in a history" with scenarios {
+  ends = "# Three kinds of line end.\rversion 1\r\nfield st codes \"#1\", \"#2\" # as printed\r\n"
+    + "version 2 # words\rmap st \"#1\" => \"PU\" # first\r\"#2\" => \"DL\"\n"
+    + "version 3 #\rrename st to status # last"
+  input = text_of([`{"v":1,"st":"#1"}`, `{"v":1,"st":"#2"}`, `{"v":2,"st":"DL"}`])
+  (picked_up, delivered) = (`{"status":"PU","v":"3"}`, `{"status":"DL","v":"3"}`)
+  with_tool(() => {
+    write_file("cr", "version 1\rfield a text\rversion 2 # d\rrename a to b\r")
+    expect run_command("replay cr 1:2", input: `{"a":"x"}`)
+      == CommandResult { stdout: text_of([`{"b":"x"}`]) }
+
+    write_file("ends", ends)
+    expect run_command("feed ends 3 --stamp v", input)
+      == CommandResult { stdout: text_of([picked_up, delivered, delivered]) }
+  })
+}
+
 test "input that can't be read doesn't pass for having no events" with scenarios {
   with_tool(() => {
     expect run_command("compile parcel 1:3 --out out").exit_code == 0
