@@ -85,3 +85,34 @@ test "a damaged history never crashes or hangs the parser" (position: u16, new_b
     () => mistake(input.utf8_lossy()) is none,
   )
 }
+
+table LineEnd | spelling: Str {
+  lf          | "\n"
+  cr_lf       | "\r\n"
+  cr          | "\r"
+}
+
+// A line break, which may follow a comment.
+type Break { comment: Text?, end: LineEnd }
+
+fn Break.spelling(self) -> Text {
+  comment = @comment else return @end.spelling
+  "#{comment.replace("\r", "").replace("\n", "")}{@end.spelling}"
+}
+
+const every_statement = `version 1 field g.a optional text field st codes 1 , "#" version 2`
+  + ` default g.a = "" split g.a at "#" into b , g.c map st 1 , "#" => 2 allow st 3 , 4`
+  + ` version 3 add d codes true , null = null rename g to h move h.c to c delete b`
+
+test "comments and line ends make no difference, between any two words" (
+  first: Break,
+  others: List<Break>,
+) {
+  breaks = [first] + others
+  var text = first.spelling()
+  for at, word in every_statement.words().list() {
+    text.add(word + breaks[(at + 1) % breaks.size].spelling())
+  }
+
+  expect parse(text) == parse(every_statement)
+}
