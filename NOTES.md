@@ -37,6 +37,7 @@
 - Blank lines of input are skipped. An event is refused if it repeats a key, has a dot in a field's key or has half a surrogate pair.
 - A history is refused if a change would overwrite a field or a group, maps a code that the field can't have, splits a field that isn't always text, or gives a default that the field can't hold or doesn't need.
 - A later version accepts each field's values by themselves, in any combination. A code that has been mapped away is refused there, except in a `text` or `any` field. Every part of a split `text` may hold any text, even the separator.
+- A mistake's place in a history is counted in lines that end in LF, so a lone CR doesn't start a new one there.
 - A version's name is made of digits, small letters, dots and underscores. A pair names the older version first.
 - A required field with a single code carries no information, so it survives even its deletion.
 - If a split makes a part that no old event reaches, the report lists it as new, and the old field doesn't go to it. Codes that are all mapped to one are said to merge.

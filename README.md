@@ -82,7 +82,7 @@ An extra is never dropped, and never passes for a field. So an event is refused 
 
 ## Writing a history
 
-A history lists its versions from the oldest, each after `version NAME`, as in [examples/parcel.history](examples/parcel.history). `#` starts a comment, and line breaks don't matter. Dots nest fields, so `scan.at` is the key `at` in the group `scan`.
+A history lists its versions from the oldest, each after `version NAME`, as in [examples/parcel.history](examples/parcel.history). `#` starts a comment, which ends at the next LF or CR. Otherwise line breaks don't matter. Dots nest fields, so `scan.at` is the key `at` in the group `scan`.
 
 The first version declares its fields, as `field NAME TYPE` or `field NAME optional TYPE`. A type is `text`, `any` for any JSON value, or a list such as `codes 10, 20, "DL", null`. Later versions list their changes:
 

@@ -22,7 +22,7 @@ type Parser {
 }
 
 pub fn parse(text: Str) -> History {
-  var parser = Parser { input: scan.new(text.trim_prefix("\u{feff}"), scan.Comments { line: "#" }) }
+  var parser = Parser { input: scan.new(text.trim_prefix("\u{feff}")) }
   tokens.keyword(edit parser.input, "version")
   var versions: List<Version> = [parser.version(is_first: true)]
   first_schema = parser.schema
@@ -64,7 +64,7 @@ fn Parser.version_name(edit self) -> Text {
 
 fn Parser.is_at_end_of_version(self) -> Bool {
   var ahead = copy @input
-  ahead.skip_to_token() is none or tokens.accept(edit ahead, "version")
+  tokens.peek(edit ahead) is none or tokens.accept(edit ahead, "version")
 }
 
 fn Parser.field(edit self) {
@@ -113,7 +113,7 @@ fn Parser.push_all(edit self, take changes: List<Change>) {
 fn Parser.add(edit self) {
   name = tokens.name(edit @input)
   @push(:add(name, @domain()))
-  if @input.skip_to_token() == '=' { @default(name) }
+  if tokens.peek(edit @input) == '=' { @default(name) }
 }
 
 fn Parser.allow(edit self) {
@@ -122,7 +122,7 @@ fn Parser.allow(edit self) {
 }
 
 fn Parser.default(edit self, name: Str) {
-  @input.expect_token("=")
+  tokens.symbol(edit @input, "=")
   entries = Map.of_pairs([(Value.missing, tokens.literal(edit @input))])
   @push(:recode(name, Mapping { entries }))
 }
@@ -137,7 +137,7 @@ fn Parser.map(edit self) {
   var entries = Map<Value, Value>()
   while entries.is_empty() or tokens.is_at_value(edit @input) {
     old_codes = tokens.literals(edit @input)
-    @input.expect_token("=>")
+    tokens.symbol(edit @input, "=>")
     new_code = tokens.literal(edit @input)
     for code in old_codes {
       if entries.has(code) {
@@ -177,6 +177,6 @@ fn Parser.split(edit self) {
   tokens.keyword(edit @input, "into")
 
   var parts: List<Text> = [tokens.name(edit @input)]
-  while @input.eat_token(",") { parts.push(tokens.name(edit @input)) }
+  while tokens.accept_comma(edit @input) { parts.push(tokens.name(edit @input)) }
   @push_all(expand.split(from, separator, parts))
 }

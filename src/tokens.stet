@@ -3,14 +3,23 @@ import json
 import scan { Scanner }
 import ./value { Value, is_bare_literal }
 
+const line_ends = ascii_set("\r\n")
+
+// Moves to the start of the next token, and returns its first byte. The Scanner isn't told about
+// comments, since it would only end them at an LF.
+pub fn peek(edit input: Scanner) -> u8? {
+  while input.skip_to_token() == '#' { _ = input.eat_until_one_of(line_ends) }
+  input.peek_byte()
+}
+
 // Moves to the start of the next token, and returns its offset.
 pub fn start(edit input: Scanner) -> Size {
-  _ = input.skip_to_token()
+  _ = peek(edit input)
   input.offset()
 }
 
 pub fn word(edit input: Scanner) -> Text {
-  _ = input.skip_to_token()
+  _ = peek(edit input)
   input.eat_chars_while(
     c => not (c.is_space() or c.is_unsafe_to_print() or c is '"' | '#' | ',' | '=')
   )
@@ -27,6 +36,13 @@ pub fn accept(edit input: Scanner, keyword: Str) -> Bool {
 pub fn keyword(edit input: Scanner, expected: Str) {
   at = start(edit input)
   if not accept(edit input, expected) { fail input.error_at(at, "expected `{expected}`") }
+}
+
+pub fn accept_comma(edit input: Scanner) -> Bool { peek(edit input) == ',' and input.eat(",") }
+
+pub fn symbol(edit input: Scanner, expected: Str) {
+  _ = peek(edit input)
+  input.expect_token(expected)
 }
 
 pub fn name(edit input: Scanner) -> Text {
@@ -47,7 +63,7 @@ pub fn is_name(text: Str) -> Bool {
 }
 
 pub fn is_at_value(edit input: Scanner) -> Bool {
-  if input.skip_to_token() is some('"' | '-' | '0'..='9') { return true }
+  if peek(edit input) is some('"' | '-' | '0'..='9') { return true }
   var ahead = copy input
   word(edit ahead) is "true" | "false" | "null"
 }
@@ -79,6 +95,6 @@ pub fn quoted(edit input: Scanner) -> Text {
 // Reads one or more values with commas between them.
 pub fn literals(edit input: Scanner) -> List<Value> {
   var values: List<Value> = [literal(edit input)]
-  while input.eat_token(",") { values.push(literal(edit input)) }
+  while accept_comma(edit input) { values.push(literal(edit input)) }
   values
 }
