@@ -595,16 +595,99 @@ test "the reverse converter gives back an event whose extras were left behind by
   })
 }
 
-test "an upgrade doesn't put fields in an extra's object" with scenarios {
-  line = `{"id":"P1","ts":"08:15","loc":"DE","st":10,"scan":{"rssi":-70}}`
-  with_tool(() => check_upgrade(parcel_history, "1", "3", [line], CommandResult {
+test "an extra's object joins the group that an upgrade adds, and leaves it going back"
+    with scenarios {
+  older = `{"id":"P1","loc":"DE","scan":{"rssi":-70},"st":10,"ts":"t"}`
+  newer = `{"parcel":"P1","scan":{"at":"t","country":"DE","rssi":-70},"service":"standard",`
+    + `"status":"PU"}`
+  with_tool(() => {
+    check_upgrade(parcel_history, "1", "3", [older], CommandResult { stdout: "{newer}\n" })
+    expect run_command("convert out/3-to-1.json --keep-extras", input: newer)
+      == CommandResult { stdout: "{older}\n" }
+  })
+}
+
+fn clash_on(line: Int, extra: Str, kind: Str) -> Text {
+  "upgrades: line {line}: this version has no field \"{extra}\", "
+    + "and as an extra it would clash with the target's {kind} {extra}"
+}
+
+test "an extra only joins a group if it's an object whose keys could all be extras there"
+    with scenarios {
+  scans = [
+    `{}`,
+    "7",
+    `{"a.b":1}`,
+    `{"depot":"X"}`,
+    `{"rssi":-70,"at":"u"}`,
+    `{"zone":null,"beam":{"z":1.50,"a.b":{}}}`,
+  ]
+  lines = scans.map(scan => `{"id":"P2","ts":"t","loc":"FR","st":40,"scan":` + scan + "}")
+  with_tool(() => check_upgrade(parcel_history, "1", "3", lines, CommandResult {
     exit_code: 1,
+    stdout: text_of([
+      `{"parcel":"P2","scan":{"at":"t","beam":{"z":1.50,"a.b":{}},"country":"FR","zone":null},`
+        + `"service":"standard","status":"DL"}`,
+    ]),
     stderr: text_of([
-      `upgrades: line 1: this version has no field "scan", `
-        + "and as an extra it would clash with the target's group scan",
-      "upgrades: refused 1 event",
+      clash_on(1, "scan", "group"),
+      clash_on(2, "scan", "group"),
+      `upgrades: line 3: the key "a.b" has a dot in it`,
+      clash_on(4, "scan.depot", "field"),
+      clash_on(5, "scan.at", "field"),
+      "upgrades: refused 5 events",
     ]),
   }))
+}
+
+test "an extra's object joins a group within a group" with scenarios {
+  history = "version 1  field id text  field lat text  version 2  move lat to scan.geo.lat"
+  lines: List<Text> = [
+    `{"id":"P1","lat":"53","scan":{"rssi":-70,"geo":{"lon":9.90,"alt":6}}}`,
+    `{"id":"P2","lat":"53","scan":{"rssi":-70,"geo":{}}}`,
+    `{"id":"P3","lat":"53","scan":{"geo":{"lat":"0"}}}`,
+    `{"id":"P4","lat":"48","scan":{"tags":{}}}`,
+  ]
+  with_tool(() => check_upgrade(history, "1", "2", lines, CommandResult {
+    exit_code: 1,
+    stdout: text_of([
+      `{"id":"P1","scan":{"geo":{"alt":6,"lat":"53","lon":9.90},"rssi":-70}}`,
+      `{"id":"P4","scan":{"geo":{"lat":"48"},"tags":{}}}`,
+    ]),
+    stderr: text_of([
+      clash_on(2, "scan.geo", "group"),
+      clash_on(3, "scan.geo.lat", "field"),
+      "upgrades: refused 2 events",
+    ]),
+  }))
+}
+
+test "feed joins an extra's object to the target's group" with scenarios {
+  input = text_of([
+    `{"v":1,"id":"P1","ts":"08:15","loc":"DE/HAM","st":10,"scan":{"rssi":-70},"battery":80}`,
+    `{"v":2,"parcel":"P2","ts":"08:16","loc":"FR","status":"DL","scan":{"country":"NL"}}`,
+    `{"v":3,"parcel":"P3","scan":{"rssi":-61,"at":"08:17","country":"BE"},"service":"express",`
+      + `"status":"DEP"}`,
+  ])
+
+  with_tool(() => {
+    expect run_command("feed parcel 6 --stamp v --keep-extras --counts", input) == CommandResult {
+      exit_code: 1,
+      stdout: text_of([
+        `{"battery":80,"operator":"in_house","parcel":"P1","scan":{"at":"08:15","country":"DE",`
+          + `"depot":"HAM","rssi":-70},"service":"standard","status":"picked_up","v":"6"}`,
+        `{"operator":"in_house","parcel":"P3","scan":{"at":"08:17","country":"BE","rssi":-61},`
+          + `"service":"express","status":"in_transit","v":"6"}`,
+      ]),
+      stderr: text_of([
+        clash_on(2, "scan.country", "field"),
+        "upgrades: refused 1 event",
+        "version 1: 1 converted, 0 refused",
+        "version 2: 0 converted, 1 refused",
+        "version 3: 1 converted, 0 refused",
+      ]),
+    }
+  })
 }
 
 test "feed carries extras with --keep-extras, and refuses them without it" with scenarios {
