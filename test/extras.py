@@ -5,7 +5,7 @@ Extras are kept by their whole names.
 from collections import defaultdict
 
 from histories import KEYS, VALUES
-from language import Field, Raw, copied, put, read, require, spell
+from language import Field, Raw, copied, leaves, put, read, require, spell
 
 ANY = Field("any", frozenset())
 ODD_KEYS = ["", "g h", "g!", "k-", "h-", '"#,=\n', "m", "v", "z"]
@@ -38,14 +38,14 @@ def line_of(event, extras):
     return spell(tree)
 
 
-def opened(extras, groups):
-    """Takes apart each object that's in the place of one of these groups."""
-    found = {}
+def opened(extras, fields):
+    """Takes apart each object that's in the place of a group of the version with these fields."""
+    found, groups = {}, groups_of(leaves(fields))
     for name, value in extras.items():
         if name in groups and spell(value).startswith('{"'):
             members = read(value.source, defaultdict(lambda: ANY))
             require(not any("." in key for key in members))
-            found.update(opened({f"{name}.{key}": below for key, below in members.items()}, groups))
+            found.update(opened({f"{name}.{key}": below for key, below in members.items()}, fields))
         else:
             found[name] = value
     return found
@@ -60,10 +60,10 @@ def as_read_by(tree, fields):
     return {key: as_read_by(node, fields.get(key)) for key, node in tree.items()}
 
 
-def carried(converted, extras, fields, shared=()):
+def carried(converted, extras, fields):
     """Returns the line that's printed in the version with these fields, or raises a Mistake."""
     tree, taken = copied(converted), copied(fields)
-    for name, value in opened(extras, groups_of(shared)).items():
+    for name, value in opened(extras, fields).items():
         put(taken, name, ANY)
         put(tree, name, value)
     return spell(as_read_by(tree, fields))

@@ -215,23 +215,37 @@ def check_kept(command, cases):
     return [(line, outcome) for line, outcome in cases if outcome != REFUSED]
 
 
+def trip(history, event, fields, converted, target):
+    """Returns a line with extras, its outcome, and what it is once it has come back again."""
+    drawn = extras.draw(history.random, leaves(fields))
+    line, outcome = extras.line_of(event, drawn), carried(converted, drawn, target)
+    # An object that joins a group gets that group's order of keys. Nothing else may change.
+    joined = drawn if outcome == REFUSED else extras.opened(drawn, target)
+    return line, outcome, line if joined == drawn else extras.carried(event, joined, fields)
+
+
+def check_trips(there, back, trips):
+    """An event that went one way can always come back."""
+    check_kept(there, [(line, outcome) for line, outcome, _ in trips])
+    if back:
+        check_kept(back, [(outcome, again) for _, outcome, again in trips if outcome != REFUSED])
+
+
 def check_pair_with_extras(history, old, new):
     older, newer = history.fields[old], history.fields[new]
     forward, backward = [], []
     for _ in range(100):
         event = history.event(old)
         upgraded = history.upgraded(event, old, new)
-        drawn = extras.draw(history.random, leaves(older))
-        forward.append((extras.line_of(event, drawn), carried(upgraded, drawn, newer)))
-        drawn = extras.draw(history.random, leaves(newer))
-        restored = carried(event, drawn, older, leaves(older))
-        backward.append((extras.line_of(upgraded, drawn), restored))
+        forward.append(trip(history, event, older, upgraded, newer))
+        backward.append(trip(history, upgraded, newer, event, older))
 
-    check_kept(("replay", "history", f"{old}:{new}"), forward)
-    printed = check_kept(("convert", f"out/{old}-to-{new}.json"), forward)
-    reverse = f"out/{new}-to-{old}.json"
-    if os.path.exists(reverse):
-        check_kept(("convert", reverse), backward + [(after, before) for before, after in printed])
+    check_trips(("replay", "history", f"{old}:{new}"), None, forward)
+    upgrade, reverse = ("convert", f"out/{old}-to-{new}.json"), f"out/{new}-to-{old}.json"
+    restore = ("convert", reverse) if os.path.exists(reverse) else None
+    check_trips(upgrade, restore, forward)
+    if restore:
+        check_trips(restore, upgrade, backward)
 
 
 def has_key(node, keys):
@@ -253,12 +267,11 @@ def check_feed_with_extras(history, stamp):
     cases = []
     for version, value in [(unstamped, MISSING), (target, str(target)), (other, str(other))]:
         own = [*leaves(history.fields[version])] + [stamp] * (value is not MISSING)
-        shared = [stamp, *names] if version > target else [stamp]
         for event, outcome in feed_cases(history, version, target):
             drawn = extras.draw(history.random, own)
             if outcome != REFUSED:
                 converted = nested({**leaves(outcome), stamp: str(target)})
-                outcome = carried(converted, drawn, fields, shared)
+                outcome = carried(converted, drawn, fields)
             line = extras.line_of(nested({**leaves(event), stamp: value}), drawn)
             # A drawn key may happen to be the stamp, and then it's no extra.
             if has_key(json.loads(line), stamp.split(".")) == (value is not MISSING):
