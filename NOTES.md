@@ -1,7 +1,6 @@
 # Notes
 
 ## Open questions
-- **Should an extra's object be merged into a group that a later version adds?** If a version has no group `scan`, its extra is all of `"scan":{"rssi":-70}`. Putting `scan.at` beside `rssi` would change that value, so the upgrade is refused, by rule 9. That includes an event which has gone back from the later version with `scan.rssi` in it. But in a feed whose stamp is `scan.by`, each key of `scan` is an extra by itself, so the same event is upgraded there, though `convert` refuses it. I read that as part of rule 6's "apart from its stamp".
 - **Is it right that a reverse converter does merge one?** Once the group `scan` has been renamed, the `scan.rssi` that's left behind is read as the extra `scan`. Rules 3 and 9 clash there, and rule 3 is kept: going back, the object's keys rejoin the older version's group.
 - **May a group that's left behind be ordered by its own name?** By whole names, `scan-id` comes before `scan.rssi`. But if the target has no group `scan`, a second `feed` reads that as one extra, and would put it first. Rule 8 is kept, so every command puts it there the first time.
 
@@ -14,7 +13,7 @@
 6. Apart from its stamp, `feed` gives me an event of another version exactly as `convert` would for that pair, whatever else is in the feed.
 7. Each line of a feed that isn't blank is either printed or refused, once and in order, and the rejects are exactly the refused lines.
 8. If I feed the output in again, with the same history, target and stamp, nothing is refused and nothing changes. Output that has extras needs `--keep-extras` again.
-9. No event is printed with one of its extras missing or changed.
+9. No event is printed with one of its extras missing or changed. Each value in an extra keeps its whole name, and never fills a field. Joining a group doesn't count as a change.
 10. `--keep-extras` makes no difference to an event that has no extras.
 
 ## Other rules
@@ -54,6 +53,6 @@
 - The rejects file can't be one that standard input or standard output is redirected from or to, since it would replace the events or the converted ones.
 
 ### Extras
-- An event is refused if one of its extras has the name of a field or a group of the version that it's going to, or lies inside such a field. That's so even if the field is optional and the event doesn't have it, since the extra would pass for it. A name that only the versions in between use is free.
-- Going back, an object rejoins the older version's group of its name if it isn't empty, and its keys could all be extras there. Otherwise the event is refused.
+- An event is refused if one of its extras has the name of a field of the version that it's going to, or lies inside such a field. That's so even if the field is optional and the event doesn't have it, since the extra would pass for it. A name that only the versions in between use is free.
+- In either direction, an extra that has the name of one of the target's groups joins it, if it's an object that isn't empty and its keys could all be extras there. Otherwise the event is refused. The same goes for groups within groups. The object's keys are then ordered as the group's are, even after a round trip.
 - In an event with no stamp, a group that would hold the stamp may hold extras. If it's empty or isn't an object, the event is still refused, since the stamp would change it.

@@ -78,7 +78,7 @@ An event with a field too many is refused. With `--keep-extras`, `convert`, `rep
 
 An extra is a key that's neither a field nor a group of the event's own version, and isn't the stamp. It may be at the top, in one of that version's groups or in a group that holds the stamp. Its key may have any character but a dot, and its value is any JSON, written as an `any` value is. The history's changes don't act on it, so `scan.rssi` stays `scan.rssi` when the group `scan` is renamed, and a reverse converter puts the two together again.
 
-An extra is never dropped, and never passes for a field. So an event is refused if an extra has the name of a field or a group of the version that it's going to, or lies inside such a field. In the example, a version 1 event can't take an extra `service` or `scan` to version 3.
+An extra is never dropped, and never passes for a field. So an event is refused if an extra has the name of a field of the version that it's going to, or lies inside such a field. An extra that has the name of one of that version's groups joins the group, if it's an object that isn't empty and its keys could all be extras there. In the example, a version 1 event can take `"scan":{"rssi":-70}` to version 3, but not `"scan":{}`, `"scan":7`, `"scan":{"depot":"X"}` or an extra `service`.
 
 ## Writing a history
 
@@ -130,7 +130,7 @@ Proved of `feed`, once it has decided which version an event has:
 
 With `--keep-extras`, no event is printed with an extra missing or changed. Two steps of that are proved, and the rest is only tested:
 - Setting the extras aside, before converting, loses and changes no field and no extra.
-- Putting them back gives each its own name and value, and changes or fills no field of the target. This step refuses the event exactly when an extra has the name of one of the target's fields or groups, or lies inside a field.
+- Putting them back gives each its own name and value, and changes or fills no field of the target. This step refuses the event exactly when an extra has the name of one of the target's fields or groups, or lies inside a field. An object that joins a group has been read as one extra for each key by then.
 
 Proved of how `convert`, `replay` and `feed` go through their input:
 - Unless reading or writing fails, they read it to its end. For a file, that's where it ended when it was opened: events that are added during the run are left out, with no warning.
@@ -141,7 +141,7 @@ Proved of `compile`: it prints nothing on standard output until it has saved or 
 
 The proofs don't rule out a crash, which ends the run with a failing exit code.
 
-Checked on every event: a reverse converter upgrades its answer again, and refuses the event unless that gives exactly the fields that it was given. Extras aren't part of that check. In the example, a version 3 event with `scan.rssi` goes back to version 1, and is then refused on its way up again.
+Checked on every event: a reverse converter upgrades its answer again, and refuses the event unless that gives exactly the fields that it was given. Extras aren't part of that check.
 
 Only tested:
 - Reading a history's text into its versions, the new name that a `rename` stands for, and which histories are refused.
@@ -151,7 +151,7 @@ Only tested:
 - Which stamps `feed` allows, telling an event's version from its stamp or `--unstamped`, and taking the stamp off and putting it on.
 - That the lines which `feed` prints can be fed in again, and stay the same. NOTES.md has a rare exception.
 - Reading and writing extras, and that each command sets them aside and puts them back by the right versions' fields.
-- That an extra is kept when its group is moved or deleted, and rejoins the group on the way back.
+- That an extra is kept when its group is moved or deleted, that an object joins the target's group of its name, and that an event with extras can come back from either direction.
 - That `feed` prints what the converter gives, that it goes back wherever `compile` offers a reverse converter, its counts, and writing its rejects file.
 - That the report has an entry for each field, and the rest of its words, such as where a field goes.
 - That a reported loss is real, and that a pair which loses nothing does get a reverse converter. NOTES.md has a rare exception.

@@ -37,10 +37,10 @@ pub fn Layout.new(fields: [Text]) -> Layout {
   Layout { fields: Set.of(fields), groups }
 }
 
-// Any other key is read as if it were an `any` field. But an object in the place of a group around
-// one of `neighbors` is read key by key, so that they can be written in the same group.
-pub fn Layout.with_extras(fields: [Text], neighbors: [Text]) -> Layout {
-  Layout { ..Layout(fields), has_extras: true, shared_groups: Layout(neighbors).groups }
+// Any other key is read as if it were an `any` field. But an object in the place of one of the
+// target's groups is read key by key, so that it can join that group.
+pub fn Layout.with_extras(fields: [Text], target: Layout) -> Layout {
+  Layout { ..Layout(fields), has_extras: true, shared_groups: target.groups }
 }
 
 // The parser can't read objects that are nested deeper than this. It passes them on as they are.

@@ -6,16 +6,14 @@ import ./event_json { Layout }
 import ./names
 import ./value { Value }
 
-// The version that extras are carried into. They may share a group with `neighbors`, which are some
-// of its fields, even if their own version doesn't have that group.
-pub data Destination { fields: List<Text>, neighbors: List<Text> = [] }
-
 // Reads one version's events for a converter. With no target, it refuses those that have extras.
 pub type Carrier { source: Layout, target: Layout? }
 
-pub fn Carrier.new(fields: [Text], destination: Destination?) -> Carrier {
-  to = destination else return Carrier { source: Layout(fields), target: none }
-  Carrier { source: Layout.with_extras(fields, to.neighbors), target: Layout(to.fields) }
+// `destination` has the fields of the version that extras are carried into.
+pub fn Carrier.new(fields: [Text], destination: List<Text>?) -> Carrier {
+  target_fields = destination else return Carrier { source: Layout(fields), target: none }
+  target = Layout(target_fields)
+  Carrier { source: Layout.with_extras(fields, target), target }
 }
 
 // `convert` is only given the event's fields.

@@ -1,5 +1,5 @@
 // Converts by dropping every field, so only the extras are left. Returns them, or the refusal.
-fn carried(fields: [Text], destination: Destination, line: Str) -> Text {
+fn carried(fields: [Text], destination: [Text], line: Str) -> Text {
   carrier = Carrier(fields, destination)
   event_json.encode(carrier.convert(event_json.parse(line), _ => Event.new())) catch bad {
     bad.message
@@ -7,7 +7,7 @@ fn carried(fields: [Text], destination: Destination, line: Str) -> Text {
 }
 
 fn kept(line: Str) -> Text {
-  carried(["a", "g.x", "h.x"], Destination { fields: ["b", "g.y", "g.k.y", "h"] }, line)
+  carried(["a", "g.x", "h.x"], ["b", "g.y", "g.k.y", "h"], line)
 }
 
 test "an extra may hold any JSON, which is written as an any value is" {
@@ -36,20 +36,19 @@ fn clash_of(extra: Str, place: Str) -> Text {
   "this version has no field \"{extra}\", and as an extra it would clash with the target's {place}"
 }
 
-test "an extra can't be a field or a group of the target, or lie inside a field" {
+test "an extra can't replace a field or a group of the target, or lie inside a field" {
   value = each("1", "null", `{}`, `{"z":1}`)
   expect kept(`{"b":` + value + "}") == clash_of("b", "field b")
   expect kept(`{"g":{"y":` + value + "}}") == clash_of("g.y", "field g.y")
-  expect kept(`{"g":{"k":` + value + "}}") == clash_of("g.k", "group g.k")
+  expect kept(`{"g":{"k":` + value + "}}")
+    == if value == `{"z":1}` { `{"g":{"k":{"z":1}}}` } else { clash_of("g.k", "group g.k") }
   expect kept(`{"h":{"z":` + value + "}}") == clash_of("h.z", "field h")
   expect kept(`{"bb":1,"g":{"b":2,"k-":3}}`) == `{"bb":1,"g":{"b":2,"k-":3}}`
 }
 
-fn rejoined(line: Str) -> Text {
-  carried(["a"], Destination { fields: ["g.x", "g.h.y"], neighbors: ["g.x", "g.h.y"] }, line)
-}
+fn rejoined(line: Str) -> Text { carried(["a"], ["g.x", "g.h.y"], line) }
 
-test "an object joins a neighbor's group only if none of it would be lost" {
+test "an object joins the target's group only if none of it would be lost" {
   line = `{"g":{"e":{},"h":{"z":{"b.":1,"a":2}}}}`
   expect rejoined(line) == line
   expect rejoined(`{"g":` + each(`{}`, "1", "null", "[1]") + "}") == clash_of("g", "group g")
@@ -61,7 +60,7 @@ test "an object joins a neighbor's group only if none of it would be lost" {
 test "whatever's left behind in a group is written as the target would write it again" (
   members: List<(u8, Text, json.Sample)>,
 ) {
-  target = Destination { fields: ["g.x"] }
+  target: List<Text> = ["g.x"]
   var event = Event.new()
   for (index, key, sample) in members {
     group = ["", "g.", "g.h.", "k.", "k.m."][Int(index) % 5]
@@ -75,5 +74,5 @@ test "whatever's left behind in a group is written as the target would write it 
   line = event_json.encode(event)
   once = carried(["g.x", "g.h.x", "k.m.x"], target, line)
   expect json.parse(once).root().equals(json.parse(line).root())
-  expect carried(target.fields, target, once) == once
+  expect carried(target, target, once) == once
 }

@@ -2,7 +2,7 @@
 import json
 import ./event { BadEvent, Event }
 import ./event_json
-import ./extras { Carrier, Destination }
+import ./extras { Carrier }
 import ./history { BadPair, History }
 import ./route { Route }
 import ./stamp { Stamp }
@@ -107,15 +107,12 @@ fn Feed.prepare(edit self, version: Str) {
 
 fn Lane.new(take route: Route, stamp: Stamp, keeps_extras: Bool) -> Lane {
   fields = route.fields()
-  destination = if keeps_extras { beside_stamp(route.destination(), stamp) } else { none }
+
+  // Every printed event has the stamp, so an extra may share its groups but can't take its place.
+  destination = if keeps_extras { route.destination() + [stamp.name] } else { none }
   Lane {
     route,
     with_stamp: Carrier(fields + [stamp.name], destination),
     without_stamp: Carrier(fields, destination),
   }
-}
-
-// Every printed event has the stamp, so an extra may share its groups but can't take its place.
-fn beside_stamp(to: Destination, stamp: Stamp) -> Destination {
-  Destination { fields: to.fields + [stamp.name], neighbors: to.neighbors + [stamp.name] }
 }

@@ -7,7 +7,7 @@ import ./converter { compile }
 import ./converter_file { ConverterFile }
 import ./event { BadEvent, Event }
 import ./event_json
-import ./extras { Carrier, Destination }
+import ./extras { Carrier }
 import ./feed { Feed }
 import ./history { History }
 import ./parser
@@ -193,10 +193,8 @@ fn convert_events(file: ConverterFile, input: Input) -> u8 {
 
 fn replay_events(span: History, input: Input) -> u8 {
   changes = span.changes()
-  carrier = Carrier(
-    span.schema.fields.keys(),
-    if input.keep_extras { Destination { fields: span.newest_fields() } } else { none },
-  )
+  carrier =
+    Carrier(span.schema.fields.keys(), if input.keep_extras { span.newest_fields() } else { none })
 
   convert_lines(input.events, rejects: none, convert: line => {
     carrier.convert(event_json.parse(line), event => {

@@ -2,7 +2,6 @@
 import ./change { Change }
 import ./converter { Converter, compile }
 import ./event { Event }
-import ./extras { Destination }
 import ./history { History }
 import ./reverse { Reverse }
 import ./schema { fits_later_format }
@@ -51,24 +50,20 @@ pub fn Route.fields(self) -> List<Text> {
   }
 }
 
-// Returns the version that the route ends at.
-pub fn Route.destination(self) -> Destination {
+// Returns the fields of the version that the route ends at.
+pub fn Route.destination(self) -> List<Text> {
   // No field is left out, so an extra that clashes with none of these can't overwrite one.
   claim every event: Event {
     every converted: Event {
       if @turns(event, converted) {
-        every name, _ in converted.values { result.fields.has(name) }
+        every name, _ in converted.values { result.has(name) }
       }
     }
   }
 
   match self {
-    :forward(converter) => Destination { fields: converter.formulas.keys() }
-    :backward(reverse) => {
-      // An upgrade leaves extras behind in a group that it moves, and they have to rejoin it.
-      fields = reverse.forward.source.fields.keys()
-      Destination { fields, neighbors: fields }
-    }
+    :forward(converter) => converter.formulas.keys()
+    :backward(reverse) => reverse.forward.source.fields.keys()
   }
 }
 
