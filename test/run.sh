@@ -62,6 +62,14 @@ check_stops --rejects mixed < mixed
 check_stops mixed --rejects printed > printed
 cat v1 v2 | cmp - mixed
 
+# Nor does it replace its log.
+echo earlier > log
+code=0
+feed mixed --rejects log --counts > printed 2>> log || code=$?
+[ "$code" = 2 ]
+[ ! -s printed ]
+printf 'earlier\nupgrades: writing log would replace the error output\n' | cmp - log
+
 # Its rejects may go to a pipe. If they or the events can't be written, the run fails.
 feed mixed --rejects /dev/fd/4 4>&1 > /dev/null 2> errors | cmp - v2
 if [ -c /dev/full ]; then
