@@ -50,7 +50,7 @@
 - The counts are the last lines on standard error, after the total of refused events, and have no `upgrades:` before them. A run that ends with 2 prints none.
 - A refused line keeps its CR LF in the rejects, and the first line keeps its byte-order mark.
 - The rejects file is replaced in one step, after the last event has been printed, so a run that stops partway leaves it as it was. One that's killed, as by `| head`, may leave a hidden file beside it, which the next run removes. A pipe or a terminal is written as the run goes.
-- The rejects file can't be one that standard input or standard output is redirected from or to, since it would replace the events or the converted ones.
+- The rejects file can't be one that standard input, standard output or standard error is redirected from or to, since it would replace what's there. But a symbolic link to standard error's file, such as `/dev/stderr`, replaces nothing, and the rejects are added among the messages.
 
 ### Extras
 - An event is refused if one of its extras has the name of a field of the version that it's going to, or lies inside such a field. That's so even if the field is optional and the event doesn't have it, since the extra would pass for it. A name that only the versions in between use is free.

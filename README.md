@@ -62,7 +62,7 @@ Each event says its version in the key NAME, as a text or a number that's spelle
 |-|-|
 | `--stamp NAME` | Names the key as a field is named, so `meta.v` is nested. It may share a group with fields, but can't be a field or a group of any version, or lie inside a field. |
 | `--unstamped VERSION` | Gives the version of events that have no stamp. Without it, they're refused. |
-| `--rejects FILE` | Replaces FILE with the refused lines, byte for byte, so that they can be mended and fed again. It can't be the history, the events or the output. |
+| `--rejects FILE` | Replaces FILE with the refused lines, byte for byte, so that they can be mended and fed again. It can't be the history, the events, the output or the file that standard error goes to. To add them to that, use `/dev/stderr`. |
 | `--counts` | Ends by saying how many events of each version were converted and refused, on standard error. |
 | `--keep-extras` | Lets [a vendor's extra keys](#a-vendors-extra-keys) through. |
 

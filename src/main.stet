@@ -234,6 +234,8 @@ fn check_rejects(rejects: cli.File, history_file: cli.File, events: cli.File?) {
     ("events", stat_of_events(events)),
     // A pipe or a terminal isn't replaced, so the output may share it.
     ("output", if replaced.kind is :file { io.stat("/dev/stdout") } else { none }),
+    // Nor is standard error's file, if it's reached by a link such as /dev/stderr.
+    ("error output", if is_plain_file(rejects) { io.stat("/dev/stderr") } else { none }),
   ]
   for (what, other) in others {
     if other is some(found) and found.is_same_file(replaced) {
@@ -241,6 +243,8 @@ fn check_rejects(rejects: cli.File, history_file: cli.File, events: cli.File?) {
     }
   }
 }
+
+fn is_plain_file(file: cli.File) -> Bool { io.stat_no_follow(file.path())?.kind is some(:file) }
 
 // Standard input may be redirected from a file.
 fn stat_of_events(events: cli.File?) -> io.Stat? {
