@@ -30,6 +30,14 @@ check_long_input() {
 check_long_input out/1-to-2.json v1 v2
 check_long_input out/2-to-1.json v2 v1
 
+# Events that are added during a run fail it. The pipe holds the run up until they're there.
+many v1 > growing
+{ "$PROGRAM" feed history 2 growing --stamp v --unstamped 1 2> errors || echo $? > code; } |
+  { read -r first; head -n 5 growing > added; cat added >> growing; wc -l > count; }
+[ "$(cat count)" -eq 99999 ]
+grep -q grew errors
+[ "$(cat code)" = 1 ]
+
 # An event that can't be written fails the run.
 if [ -c /dev/full ] && "$PROGRAM" convert out/1-to-2.json v1 > /dev/full 2> errors; then
   echo "output was lost without a failing exit code"
