@@ -7,7 +7,8 @@ from pathlib import Path
 
 HISTORY = b"version 1  field a text  version 2  rename a to b\n"
 GOOD, CONVERTED, BAD = b'{"a":"x"}\n', b'{"b":"x","v":"2"}\n', b'{"a":1}\n'
-FEED = [os.environ["PROGRAM"], "feed", "history", "2", "--stamp", "v", "--unstamped", "1"]
+PROGRAM = os.environ["PROGRAM"]
+FEED = [PROGRAM, "feed", "history", "2", "--stamp", "v", "--unstamped", "1"]
 REASON, TOTAL = b"upgrades: line 2: a can't be 1\n", b"upgrades: refused 1 event\n"
 
 
@@ -49,4 +50,68 @@ def check_all_rejects():
         check_rejects(rejects, has_named_events)
 
 
+def add(contents, name="events"):
+    with open(name, "ab") as file:
+        file.write(contents)
+
+
+def rotate():
+    os.replace("events", "rotated")
+    add(GOOD * 100_000)
+
+
+# What may happen to the input during a run, and whether that leaves some of it unread.
+CHANGES = [
+    (lambda: None, False),
+    (lambda: os.utime("events"), False),
+    (rotate, False),
+    (lambda: add(GOOD * 5), True),
+    (lambda: add(BAD), True),
+    (lambda: add(b"{"), True),
+    (lambda: (rotate(), add(GOOD, "rotated")), True),
+    (lambda: (add(GOOD), os.remove("events")), True),
+]
+
+
+def run_during(change, command, contents, operands):
+    """The output is more than a pipe holds, so the run can't end before the change is made."""
+    Path("events").write_bytes(contents)
+    Path("rejects").write_bytes(b"old\n")
+    with open("events") as events, open("log", "w") as log:
+        source = subprocess.DEVNULL if operands == ["events"] else events
+        streams = {"stdin": source, "stdout": subprocess.PIPE, "stderr": log}
+        with subprocess.Popen(command + operands, **streams) as run:
+            first = run.stdout.readline()
+            change()
+            output = first + run.stdout.read()
+    return run.returncode, output, Path("rejects").read_bytes(), Path("log").read_bytes()
+
+
+def check_growth(command, contents, operands):
+    """A run says so and fails exactly if it left part of its file unread. The rest is the same."""
+    code, output, rejects, log = undisturbed = run_during(lambda: None, command, contents, operands)
+    assert code == (BAD in contents) and output.count(b"\n") == contents.count(GOOD)
+    name = operands[0] if operands else "standard input"
+    warning = f'upgrades: "{name}" grew during the run, and what was added wasn\'t read\n'.encode()
+    reasons = REASON * contents.count(BAD)
+    warned = 1, output, rejects, reasons + warning + log.removeprefix(reasons)
+    for number, (change, leaves_some) in enumerate(CHANGES):
+        found = run_during(change, command, contents, operands)
+        assert found == (warned if leaves_some else undisturbed), (command, number, found[::3])
+
+
+def check_all_growth():
+    Path("history").write_bytes(HISTORY)
+    subprocess.run([PROGRAM, "compile", "history", "1:2", "--out", "out"], check=True)
+    commands = [
+        [PROGRAM, "convert", "out/1-to-2.json"],
+        [PROGRAM, "replay", "history", "1:2"],
+        FEED + ["--rejects", "rejects", "--counts"],
+    ]
+    inputs = [GOOD * 30_000, GOOD + BAD + GOOD * 30_000]
+    for case in product(commands, inputs, [["events"], ["/dev/stdin"], []]):
+        check_growth(*case)
+
+
 check_all_rejects()
+check_all_growth()
