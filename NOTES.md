@@ -9,7 +9,7 @@
 2. A field that was deleted and later recreated never inherits its old value.
 3. I'm offered a reverse converter only when nothing was lost, and it gives me back my original event.
 4. If the report says that a field survives, its value can be told from the converted event.
-5. No event vanishes silently: each is either converted, or refused with its line number and a failing exit code.
+5. No event vanishes silently: each is either converted, or refused with its line number and a failing exit code. If it was added to the file during the run, I'm told that the file grew, and the exit code fails too.
 6. Apart from its stamp, `feed` gives me an event of another version exactly as `convert` would for that pair, whatever else is in the feed.
 7. Each line of a feed that isn't blank is either printed or refused, once and in order, and the rejects are exactly the refused lines.
 8. If I feed the output in again, with the same history, target and stamp, nothing is refused and nothing changes. Output that has extras needs `--keep-extras` again.
@@ -34,6 +34,7 @@
 - Numbers keep their spelling and are compared by it: `10`, `10.0` and `"10"` are three codes.
 - An `any` value is written without spaces, and every text with standard escapes.
 - Blank lines of input are skipped. An event is refused if it repeats a key, has a dot in a field's key or has half a surrogate pair.
+- A run says that its file grew before the total of refused events. It goes by the file that it opened, even if that has been renamed or removed. Standard input that was partly read already, or is open for writing too, is read as a pipe is, additions and all.
 - A history is refused if a change would overwrite a field or a group, maps a code that the field can't have, splits a field that isn't always text, or gives a default that the field can't hold or doesn't need.
 - A later version accepts each field's values by themselves, in any combination. A code that has been mapped away is refused there, except in a `text` or `any` field. Every part of a split `text` may hold any text, even the separator.
 - A mistake's place in a history is counted in lines that end in LF, so a lone CR doesn't start a new one there.

@@ -18,7 +18,7 @@ Compiles a history of changes to a tracking event's format into one direct conve
 | `replay HISTORY OLD:NEW [EVENTS]` | Applies every change in order, to compare with. |
 | `feed HISTORY TARGET [EVENTS] --stamp NAME` | Brings events of any versions to one, as [shown below](#a-mixed-feed). |
 
-Events are JSON objects, one on each line of a file or of standard input. One that doesn't fit its version is reported with its line number, and the rest are still converted. The exit code is then 1. It's 2 if the run couldn't be done, as with a mistake in the history. `convert`, `replay` and `feed` end with 141 if their output is closed, as by `head`.
+Events are JSON objects, one on each line of a file or of standard input. One that doesn't fit its version is reported with its line number, and the rest are still converted. The exit code is then 1. A file is read as far as it reached when it was opened. If it's longer by the end of the run, the run says that it "grew" and exits with 1 too, but what's added after the run can't be noticed. The exit code is 2 if the run couldn't be done, as with a mistake in the history. `convert`, `replay` and `feed` end with 141 if their output is closed, as by `head`.
 
 Whatever is nested more than 10,000 levels deep passes through unchecked.
 
@@ -133,9 +133,9 @@ With `--keep-extras`, no event is printed with an extra missing or changed. Two 
 - Putting them back gives each its own name and value, and changes or fills no field of the target. This step refuses the event exactly when an extra has the name of one of the target's fields or groups, or lies inside a field. An object that joins a group has been read as one extra for each key by then.
 
 Proved of how `convert`, `replay` and `feed` go through their input:
-- Unless reading or writing fails, they read it to its end. For a file, that's where it ended when it was opened: events that are added during the run are left out, with no warning.
+- Unless reading or writing fails, they read it to its end. For a file, that's where it ended when it was opened.
 - Each line that isn't blank is dealt with once, and in order. Either its converted event is sent to be printed, or the line is sent to be refused, unchanged and with its own number.
-- The exit code isn't 0 if a line couldn't be read, converted or printed.
+- The exit code isn't 0 if a line couldn't be read, converted or printed, and it's only 0 once the file has been checked and found not to have grown.
 
 Proved of `compile`: it prints nothing on standard output until it has saved or removed its last file.
 
@@ -146,7 +146,7 @@ Checked on every event: a reverse converter upgrades its answer again, and refus
 Only tested:
 - Reading a history's text into its versions, the new name that a `rename` stands for, and which histories are refused.
 - That each single change does what the table above says, such as where one split cuts a text, and which values `text`, `any` and `codes` stand for.
-- Reading and writing events and converter files, cutting the input into lines, telling which are blank, and printing a refusal.
+- Reading and writing events and converter files, cutting the input into lines, telling which are blank, telling whether a file has grown, and printing a refusal.
 - That each command uses the pair, the target or the converter that it was given, and that `replay` refuses the same events as `convert`.
 - Which stamps `feed` allows, telling an event's version from its stamp or `--unstamped`, and taking the stamp off and putting it on.
 - That the lines which `feed` prints can be fed in again, and stay the same. NOTES.md has a rare exception.

@@ -58,11 +58,14 @@ FeedOptions is cli.Cli {
 // A failure that ends the run.
 data Failure { message: Text }
 
-const events_refused: u8 = 1
+const events_left_out: u8 = 1
 const could_not_run: u8 = 2
 
 spec fn no_event_was_lost() -> Bool {
-  io.Reader.read_until never failed and convert_line never failed and print_event never failed
+  io.Reader.read_until never failed
+    and convert_line never failed
+    and print_event never failed
+    and not has_grown returned true
 }
 
 spec fn nothing_was_printed() -> Bool {
@@ -259,16 +262,27 @@ fn convert_lines(
   rejects: cli.File?,
   convert: fn([u8]) -> Event fails BadEvent,
 ) -> u8 {
-  claim if succeeds and result == 0 { no_event_was_lost() }
+  claim if succeeds and result == 0 { no_event_was_lost() and last has_grown returned false }
 
-  var reader = io.reader_or_stdin(events?.path()), refused = 0
+  file = if events is some(named) { io.open(named.path()) } else { io.open_stdin() }
+  var reader = if file is some(opened) { opened.reader() } else { io.stdin() }, refused = 0
   with_rejects(rejects, reject => {
     io.with_stdout(write => { refused = handle_lines(edit reader, convert, write, reject) })
   })
 
-  if refused == 0 { return 0 }
-  complain("refused {refused.with_noun("event", "events")}")
-  events_refused
+  grew = has_grown(file, reader)
+  if grew {
+    complain("\"{reader.name}\" grew during the run, and what was added wasn't read")
+  }
+
+  if refused > 0 { complain("refused {refused.with_noun("event", "events")}") }
+  if grew or refused > 0 { events_left_out } else { 0 }
+}
+
+// A reader stops at the size that its file had at first. This asks the open file and not its name,
+// which may lead to another by now.
+fn has_grown(file: io.File?, reader: io.Reader) -> Bool {
+  file is some(opened) and reader.size() is some(size) and opened.size() > size
 }
 
 // The file is only replaced if `fill` succeeds. With no file, the lines are dropped.
