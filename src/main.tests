@@ -1,6 +1,8 @@
 // These tests run the real main on a simulated machine.
+import unix
 import server/scenarios {
-  CommandResult, check_concurrent, read_file, read_file_bytes, run_command, write_file,
+  CommandResult, becomes_true, check_concurrent, read_file, read_file_bytes, run_command,
+  start_command, write_file,
 }
 
 const parcel_history: Str = embed "../examples/parcel.history"
@@ -477,6 +479,23 @@ test "the rejects have each refused line byte for byte, and nothing older" with 
 
     expect run_command(command, "\u{feff}\r\n{good}") == CommandResult { stdout: good }
     expect read_file("bad") == ""
+  })
+}
+
+test "a live feed that's stopped keeps its rejects, and says what it did" with scenarios {
+  command = "feed parcel 3 --stamp v --counts --rejects"
+  signal = each(unix.SignalKind.int, :term, :hup)
+  with_tool(() => {
+    whole = run_command("{command} all", input: mixed_events)
+    write_file("bad", "earlier")
+    live = start_command("{command} bad")
+    live.type_text(mixed_events + each("", `{"v":1,"id":`, mixed_events.lines()[0]))
+    expect becomes_true(1s, () => live.stdout() == whole.stdout)
+
+    live.signal(signal)
+    expect live.wait_for_exit(1s) == Int(signal.exit_code())
+    expect read_file("bad") == read_file("all")
+    expect live.stdout() == whole.stdout and live.stderr() == whole.stderr
   })
 }
 
