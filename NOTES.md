@@ -11,7 +11,7 @@
 4. If the report says that a field survives, its value can be told from the converted event.
 5. No event vanishes silently: each is either converted, or refused with its line number and a failing exit code. If it was added to the file during the run, I'm told that the file grew, and the exit code fails too.
 6. Apart from its stamp, `feed` gives me an event of another version exactly as `convert` would for that pair, whatever else is in the feed.
-7. Each line of a feed that isn't blank is either printed or refused, once and in order, and the rejects are exactly the refused lines.
+7. Each line of a feed that isn't blank is either printed or refused, once and in order, until the feed ends or is stopped by INT, TERM or HUP. Either way, the rejects are exactly the lines that it reported as refused.
 8. If I feed the output in again, with the same history, target and stamp, nothing is refused and nothing changes. Output that has extras needs `--keep-extras` again.
 9. No event is printed with one of its extras missing or changed. Each value in an extra keeps its whole name, and never fills a field. Joining a group doesn't count as a change.
 10. `--keep-extras` makes no difference to an event that has no extras.
@@ -50,7 +50,8 @@
 - A line counts under `no version` if its stamp names no version, if it has none and there's no `--unstamped`, or if it can't be read as a JSON object, which includes repeating a key and having half a surrogate pair.
 - The counts are the last lines on standard error, after the total of refused events, and have no `upgrades:` before them. A run that ends with 2 prints none.
 - A refused line keeps its CR LF in the rejects, and the first line keeps its byte-order mark.
-- The rejects file is replaced in one step, after the last event has been printed, so a run that stops partway leaves it as it was. One that's killed, as by `| head`, may leave a hidden file beside it, which the next run removes. A pipe or a terminal is written as the run goes.
+- The rejects file is replaced in one step, after the last event has been printed, so a run that fails partway leaves it as it was. One that's killed, as by `| head`, may leave a hidden file beside it, which the next run removes. A pipe or a terminal is written as the run goes.
+- A stopped feed reads no more input, but has 2 s to deal with the whole lines that it has already read. A second Ctrl-C ends it at once, and leaves the rejects file as it was. So does a signal that comes before it has read its history and opened its files. A signal that it was started to ignore, as by `nohup`, is still ignored.
 - The rejects file can't be one that standard input, standard output or standard error is redirected from or to, since it would replace what's there. But a symbolic link to standard error's file, such as `/dev/stderr`, replaces nothing, and the rejects are added among the messages.
 
 ### Extras

@@ -68,6 +68,8 @@ Each event says its version in the key NAME, as a text or a number that's spelle
 
 A run that can't start exits with 2, prints no event and leaves FILE as it was.
 
+A live feed can be stopped by Ctrl-C, or by INT, TERM or HUP. It then replaces FILE with the lines refused so far, gives the total and the counts of the lines that it dealt with, and ends by that signal. A line that has only partly arrived is neither printed nor refused.
+
 ## A vendor's extra keys
 
 An event with a field too many is refused. With `--keep-extras`, `convert`, `replay` and `feed` carry such keys into the printed event instead, in either direction. Converters needn't be compiled again.

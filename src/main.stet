@@ -2,6 +2,7 @@
 import cli
 import io
 import system { Stdin }
+import tasks
 import ./change { replay }
 import ./converter { compile }
 import ./converter_file { ConverterFile }
@@ -15,6 +16,7 @@ import ./report
 import ./reverse { Reverse }
 import ./route { Route }
 import ./stamp { Stamp }
+import ./stop { Stop }
 
 // Compiles a history of format changes into direct converters for tracking events.
 type Command =
@@ -60,6 +62,9 @@ data Failure { message: Text }
 
 const events_left_out: u8 = 1
 const could_not_run: u8 = 2
+
+// How long a stopped feed may go on with the whole lines that it has already read.
+const time_to_finish = 2s
 
 spec fn no_event_was_lost() -> Bool {
   io.Reader.read_until never failed
@@ -187,11 +192,9 @@ fn convert_events(file: ConverterFile, input: Input) -> u8 {
   }
 
   carrier = Carrier(route.fields(), if input.keep_extras { route.destination() } else { none })
-  convert_lines(
-    input.events,
-    rejects: none,
-    convert: line => carrier.convert(event_json.parse(line), event => route.convert(event)),
-  )
+  convert_input(input, line => {
+    carrier.convert(event_json.parse(line), event => route.convert(event))
+  })
 }
 
 fn replay_events(span: History, input: Input) -> u8 {
@@ -199,12 +202,18 @@ fn replay_events(span: History, input: Input) -> u8 {
   carrier =
     Carrier(span.schema.fields.keys(), if input.keep_extras { span.newest_fields() } else { none })
 
-  convert_lines(input.events, rejects: none, convert: line => {
+  convert_input(input, line => {
     carrier.convert(event_json.parse(line), event => {
       span.schema.check(event)
       replay(changes, event)
     })
   })
+}
+
+// With no rejects or counts to finish, there's no need to catch signals.
+fn convert_input(input: Input, convert: fn([u8]) -> Event fails BadEvent) -> u8 {
+  var stop = Stop(is_wanted: false)
+  convert_lines(input.events, none, edit stop, convert)
 }
 
 fn start_feed(file: cli.File, target: Str, options: FeedOptions) -> Feed {
@@ -221,11 +230,22 @@ fn start_feed(file: cli.File, target: Str, options: FeedOptions) -> Feed {
 fn feed_events(file: cli.File, target: Str, options: FeedOptions) -> u8 {
   var feed = start_feed(file, target, options)
   if options.rejects is some(rejects) { check_rejects(rejects, file, options.events) }
-  exit_code = convert_lines(options.events, options.rejects, line => feed.convert(line))
+  var stop = Stop(is_wanted: true)
+  exit_code = convert_lines(
+    options.events,
+    options.rejects,
+    edit stop,
+    line => feed.convert(line),
+  ) catch e {
+    stop.end()
+    fail e
+  }
+
   if options.counts {
     for line in feed.counts() { io.print_error(line) }
   }
 
+  stop.end()
   exit_code
 }
 
@@ -260,14 +280,24 @@ fn stat_of_events(events: cli.File?) -> io.Stat? {
 fn convert_lines(
   events: cli.File?,
   rejects: cli.File?,
+  edit stop: Stop,
   convert: fn([u8]) -> Event fails BadEvent,
 ) -> u8 {
   claim if succeeds and result == 0 { no_event_was_lost() and last has_grown returned false }
 
   file = if events is some(named) { io.open(named.path()) } else { io.open_stdin() }
-  var reader = if file is some(opened) { opened.reader() } else { io.stdin() }, refused = 0
+  var reader = if file is some(opened) { opened.reader() } else { io.stdin() }
+  var refused = 0, was_stopped = false
   with_rejects(rejects, reject => {
-    io.with_stdout(write => { refused = handle_lines(edit reader, convert, write, reject) })
+    stop.begin()  // Not before, since opening a named pipe for the rejects may wait for ever.
+    io.with_stdout(write => {
+      stop.interrupt(time_to_finish, () => {
+        handle_lines(edit reader, edit refused, stop, convert, write, reject)
+      })
+    }) catch e {
+      if not stop.explains(e) { fail e }
+      was_stopped = true
+    }
   })
 
   grew = has_grown(file, reader)
@@ -276,7 +306,7 @@ fn convert_lines(
   }
 
   if refused > 0 { complain("refused {refused.with_noun("event", "events")}") }
-  if grew or refused > 0 { events_left_out } else { 0 }
+  if was_stopped or grew or refused > 0 { events_left_out } else { 0 }
 }
 
 // A reader stops at the size that its file had at first. This asks the open file and not its name,
@@ -294,13 +324,17 @@ fn with_rejects(rejects: cli.File?, fill: fn(fn([u8]) fails io.Error) fails io.E
   }
 }
 
-// Returns the number of lines that were refused.
+// `refused` counts the lines that it refuses. It fails if the run is stopped.
 fn handle_lines(
   edit reader: io.Reader,
+  edit refused: Int,
+  stop: Stop,
   convert: fn([u8]) -> Event fails BadEvent,
   write: fn([u8]) fails io.Error,
   reject: fn([u8]) fails io.Error,
-) -> Int {
+) {
+  require refused == 0
+
   // The input is read to its end, and each line that isn't blank is either printed or refused.
   claim if succeeds {
     last read_line returned none
@@ -333,11 +367,11 @@ fn handle_lines(
   }
 
   claim if succeeds {
-    result == refuse.calls.size and (result > 0 or no_event_was_lost())
+    refused == refuse.calls.size and (refused > 0 or no_event_was_lost())
   }
 
-  var line_number = 0, refused = 0
-  while read_line(edit reader) is some(line) {
+  var line_number = 0
+  while read_line(edit reader, stop) is some(line) {
     invariant line_number == read_line.calls.size and refused == refuse.calls.size
     invariant refused > 0 or convert_line never failed
 
@@ -351,14 +385,12 @@ fn handle_lines(
 
     print_event(converted, write)
   }
-
-  refused
 }
 
 // `bytes` has all but the LF, since the rejects have to keep a CR and a byte-order mark.
 data InputLine { bytes: List<u8>, is_first: Bool, has_break: Bool }
 
-fn read_line(edit reader: io.Reader) -> InputLine? {
+fn read_line(edit reader: io.Reader, stop: Stop) -> InputLine? {
   claim if succeeds {
     io.Reader.read_until.calls.size == 1 and match result {
       some(line) => last io.Reader.read_until returned some(bytes) and bytes == line.bytes
@@ -367,9 +399,27 @@ fn read_line(edit reader: io.Reader) -> InputLine? {
   }
 
   start = reader.position()
-  bytes = try reader.read_until('\n')
+  bytes = try if reader.buffered().has('\n') {
+    if not tasks.yield_now() { fail io.Error { path: reader.name, reason: :canceled } }
+    reader.read_until('\n')
+  } else {
+    await_line(edit reader, stop)
+  }
+
   has_break = reader.position() - start > bytes.size
   InputLine { bytes, is_first: start == 0, has_break }
+}
+
+// Reads more input, unless the run has been stopped.
+fn await_line(edit reader: io.Reader, stop: Stop) -> List<u8>? {
+  start = reader.position()
+  if stop.has_come() { fail io.Error { path: reader.name, reason: :canceled } }
+  bytes = stop.interrupt(0s, () => reader.read_until('\n'))
+
+  // The signal may have ended the input's writer too, partway through a line.
+  is_whole = bytes is some(found) and reader.position() - start > found.size
+  if not is_whole and stop.has_come() { fail io.Error { path: reader.name, reason: :canceled } }
+  bytes
 }
 
 fn InputLine.contents(self) -> [u8] {
@@ -395,5 +445,5 @@ fn print_event(event: Event, write: fn([u8]) fails io.Error) {
 
 fn refuse(line_number: Int, line: InputLine, bad: BadEvent, reject: fn([u8]) fails io.Error) {
   complain("line {line_number}: {bad.message}")
-  reject(concat([line.bytes, "\n"]))
+  tasks.uncanceled(forever, () => reject(concat([line.bytes, "\n"])))
 }
