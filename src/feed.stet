@@ -45,8 +45,9 @@ pub fn Feed.new(
   Feed { history, target: at, stamp, unstamped, keeps_extras }
 }
 
-// Returns the line's event in the target version, stamped with that version's name.
-pub fn Feed.convert(edit self, line: [u8]) -> Event {
+// Returns the line's event in the target version, stamped with that version's name. The line
+// adds `weight` to the counts.
+pub fn Feed.convert(edit self, line: [u8], weight: Int = 1) -> Event {
   // Whatever came before it, the event takes the route from its own version to the target.
   claim before Route.convert(route, _) {
     last Feed.prepare(_, version) returned _ and any from in 0..(old @history).versions.size {
@@ -54,7 +55,7 @@ pub fn Feed.convert(edit self, line: [u8]) -> Event {
     }
   }
 
-  @lines += 1
+  @lines += weight
   document = event_json.parse(line)
   stamped = @stamp.version_in(document.root())
   version: Text = stamped
@@ -62,7 +63,7 @@ pub fn Feed.convert(edit self, line: [u8]) -> Event {
     else fail BadEvent { message: "the stamp {@stamp.name} is missing" }
   @prepare(version)
   edit tally = @tallies.get_or_insert(version, Tally {})
-  tally.met += 1
+  tally.met += weight
 
   target = @history.versions[@target].name
   some(lane) = @lanes[version] else fail BadEvent {
@@ -78,8 +79,13 @@ pub fn Feed.convert(edit self, line: [u8]) -> Event {
     converted
   })
 
-  tally.converted += 1
+  tally.converted += weight
   printed
+}
+
+// Takes a line out of the counts again, if the run stopped before it was printed or refused.
+pub fn Feed.uncount(edit self, line: [u8]) {
+  _ = @convert(line, weight: -1) catch _ {}
 }
 
 // Says what has become of each version's events so far, in the order of the history.
@@ -87,6 +93,7 @@ pub fn Feed.counts(self) -> List<Text> {
   var counts = List<Text>(), untold = @lines
   for version in @history.versions {
     Tally { met, converted } = @tallies.get(version.name) else continue
+    if met == 0 { continue }
     counts.push("version {version.name}: {converted} converted, {met - converted} refused")
     untold -= met
   }

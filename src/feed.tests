@@ -56,6 +56,20 @@ test "a line only counts under the unstamped version if it's an event with no st
   expect feed.counts() == ["version 1: 1 converted, 1 refused", "no version: 6 refused"]
 }
 
+test "lines that are taken out of the counts leave no trace in them" (
+  kept: List<u8>,
+  dropped: List<u8>,
+) {
+  lines = [`{"a":"x"}`, `{}`, `{"v":2}`, `{"v":2,"a":"x"}`, `{"v":3}`, `{"v":4}`, "["]
+  var feed = feed_of("version 1  field a text  version 2  version 3  delete a", "2", "v", "1")
+  for pick in kept { _ = fed(edit feed, lines[Int(pick) % lines.size]) }
+  counts = feed.counts()
+
+  for pick in dropped { _ = fed(edit feed, lines[Int(pick) % lines.size]) }
+  for pick in dropped { feed.uncount(lines[Int(pick) % lines.size]) }
+  expect feed.counts() == counts
+}
+
 test "extras may share the stamp's groups, but can't take their place" {
   var feed = feed_of("version 1  field a text", "1", "g.h.v", unstamped: "1", keeps_extras: true)
   stamp = each("", `"v":1,`)

@@ -1,8 +1,10 @@
-// The `upgrades` command. This is the only module that uses files or streams.
+// The `upgrades` command. Only this module and its printer use files or streams.
 import cli
 import io
+import sockets { Signals }
 import system { Stdin }
 import tasks
+import unix { SignalKind }
 import ./change { replay }
 import ./converter { compile }
 import ./converter_file { ConverterFile }
@@ -12,6 +14,7 @@ import ./extras { Carrier }
 import ./feed { Feed }
 import ./history { History }
 import ./parser
+import ./printer { Printer, is_closed_output }
 import ./report
 import ./reverse { Reverse }
 import ./route { Route }
@@ -60,6 +63,9 @@ FeedOptions is cli.Cli {
 // A failure that ends the run.
 data Failure { message: Text }
 
+// The events' reader has gone, which ends the run quietly.
+data OutputClosed {}
+
 const events_left_out: u8 = 1
 const could_not_run: u8 = 2
 
@@ -70,11 +76,15 @@ spec fn no_event_was_lost() -> Bool {
   io.Reader.read_until never failed
     and convert_line never failed
     and print_event never failed
+    and Printer.flush never failed
     and not has_grown returned true
 }
 
 spec fn nothing_was_printed() -> Bool {
-  Console.print never called and io.write_stdout never called and io.with_stdout never called
+  Console.print never called
+    and io.write_stdout never called
+    and io.with_stdout never called
+    and Printer.flush never called
 }
 
 fn main() -> u8 {
@@ -89,6 +99,10 @@ fn main() -> u8 {
     complain(match e {
       Failure(own) => own.message
       io.Error(reason) => "{reason}"
+      OutputClosed(_) => {
+        Signals.exit_with_signal(:pipe)
+        return SignalKind.pipe.exit_code()
+      }
     })
 
     could_not_run
@@ -212,8 +226,8 @@ fn replay_events(span: History, input: Input) -> u8 {
 
 // With no rejects or counts to finish, there's no need to catch signals.
 fn convert_input(input: Input, convert: fn([u8]) -> Event fails BadEvent) -> u8 {
-  var stop = Stop(is_wanted: false)
-  convert_lines(input.events, none, edit stop, convert)
+  var printer = Printer(), stop = Stop(is_wanted: false)
+  convert_lines(input.events, none, edit printer, edit stop, convert)
 }
 
 fn start_feed(file: cli.File, target: Str, options: FeedOptions) -> Feed {
@@ -230,10 +244,11 @@ fn start_feed(file: cli.File, target: Str, options: FeedOptions) -> Feed {
 fn feed_events(file: cli.File, target: Str, options: FeedOptions) -> u8 {
   var feed = start_feed(file, target, options)
   if options.rejects is some(rejects) { check_rejects(rejects, file, options.events) }
-  var stop = Stop(is_wanted: true)
+  var printer = Printer(), stop = Stop(is_wanted: true)
   exit_code = convert_lines(
     options.events,
     options.rejects,
+    edit printer,
     edit stop,
     line => feed.convert(line),
   ) catch e {
@@ -242,6 +257,7 @@ fn feed_events(file: cli.File, target: Str, options: FeedOptions) -> u8 {
   }
 
   if options.counts {
+    for line in printer.waiting { feed.uncount(line) }
     for line in feed.counts() { io.print_error(line) }
   }
 
@@ -280,6 +296,7 @@ fn stat_of_events(events: cli.File?) -> io.Stat? {
 fn convert_lines(
   events: cli.File?,
   rejects: cli.File?,
+  edit printer: Printer,
   edit stop: Stop,
   convert: fn([u8]) -> Event fails BadEvent,
 ) -> u8 {
@@ -290,15 +307,15 @@ fn convert_lines(
   var refused = 0, was_stopped = false
   with_rejects(rejects, reject => {
     stop.begin()  // Not before, since opening a named pipe for the rejects may wait for ever.
-    io.with_stdout(write => {
-      stop.interrupt(time_to_finish, () => {
-        handle_lines(edit reader, edit refused, stop, convert, write, reject)
-      })
+    stop.interrupt(time_to_finish, () => {
+      handle_lines(edit reader, edit printer, edit refused, stop, convert, reject)
     }) catch e {
       if not stop.explains(e) { fail e }
       was_stopped = true
     }
-  })
+  }) catch e {
+    if is_closed_output(e) { fail OutputClosed {} } else { fail e }
+  }
 
   grew = has_grown(file, reader)
   if grew {
@@ -327,10 +344,10 @@ fn with_rejects(rejects: cli.File?, fill: fn(fn([u8]) fails io.Error) fails io.E
 // `refused` counts the lines that it refuses. It fails if the run is stopped.
 fn handle_lines(
   edit reader: io.Reader,
+  edit printer: Printer,
   edit refused: Int,
   stop: Stop,
   convert: fn([u8]) -> Event fails BadEvent,
-  write: fn([u8]) fails io.Error,
   reject: fn([u8]) fails io.Error,
 ) {
   require refused == 0
@@ -344,8 +361,11 @@ fn handle_lines(
   claim after read_line returned some(line) { line.is_blank() or convert_line(line) called }
 
   // What's printed is that line's converted event, and a refusal has that line and its number.
-  claim before print_event(event, _) { last convert_line returned made and identical(made, event) }
-  claim before refuse(number, refused_line, _, _) {
+  claim before print_event(event, _, _) {
+    last convert_line returned made and identical(made, event)
+  }
+
+  claim before refuse(number, refused_line, _, _, _) {
     number == read_line.calls.size
       and not last convert_line returned _
       and last read_line returned some(line)
@@ -371,26 +391,26 @@ fn handle_lines(
   }
 
   var line_number = 0
-  while read_line(edit reader, stop) is some(line) {
+  while read_line(edit reader, edit printer, stop) is some(line) {
     invariant line_number == read_line.calls.size and refused == refuse.calls.size
     invariant refused > 0 or convert_line never failed
 
     line_number += 1
     if line.is_blank() { continue }
     converted = convert_line(line, convert) catch bad {
-      refuse(line_number, line, bad, reject)
+      refuse(line_number, line, bad, edit printer, reject)
       refused += 1
       continue
     }
 
-    print_event(converted, write)
+    print_event(converted, line, edit printer)
   }
 }
 
 // `bytes` has all but the LF, since the rejects have to keep a CR and a byte-order mark.
 data InputLine { bytes: List<u8>, is_first: Bool, has_break: Bool }
 
-fn read_line(edit reader: io.Reader, stop: Stop) -> InputLine? {
+fn read_line(edit reader: io.Reader, edit printer: Printer, stop: Stop) -> InputLine? {
   claim if succeeds {
     io.Reader.read_until.calls.size == 1 and match result {
       some(line) => last io.Reader.read_until returned some(bytes) and bytes == line.bytes
@@ -399,10 +419,16 @@ fn read_line(edit reader: io.Reader, stop: Stop) -> InputLine? {
   }
 
   start = reader.position()
+  if not tasks.yield_now() {
+    // The time to finish has run out, but what's been converted may as well be printed.
+    tasks.uncanceled(1s, () => printer.flush())
+    fail interruption(reader)
+  }
+
   bytes = try if reader.buffered().has('\n') {
-    if not tasks.yield_now() { fail io.Error { path: reader.name, reason: :canceled } }
     reader.read_until('\n')
   } else {
+    printer.flush()
     await_line(edit reader, stop)
   }
 
@@ -413,14 +439,16 @@ fn read_line(edit reader: io.Reader, stop: Stop) -> InputLine? {
 // Reads more input, unless the run has been stopped.
 fn await_line(edit reader: io.Reader, stop: Stop) -> List<u8>? {
   start = reader.position()
-  if stop.has_come() { fail io.Error { path: reader.name, reason: :canceled } }
+  if stop.has_come() { fail interruption(reader) }
   bytes = stop.interrupt(0s, () => reader.read_until('\n'))
 
   // The signal may have ended the input's writer too, partway through a line.
   is_whole = bytes is some(found) and reader.position() - start > found.size
-  if not is_whole and stop.has_come() { fail io.Error { path: reader.name, reason: :canceled } }
+  if not is_whole and stop.has_come() { fail interruption(reader) }
   bytes
 }
+
+fn interruption(reader: io.Reader) -> io.Error { io.Error { path: reader.name, reason: :canceled } }
 
 fn InputLine.contents(self) -> [u8] {
   // Nothing is dropped but a byte-order mark and a CR.
@@ -439,11 +467,18 @@ fn convert_line(line: InputLine, convert: fn([u8]) -> Event fails BadEvent) -> E
   convert(line.contents())
 }
 
-fn print_event(event: Event, write: fn([u8]) fails io.Error) {
-  write(event_json.encode(event) + "\n")
+fn print_event(event: Event, line: InputLine, edit printer: Printer) {
+  printer.print(event_json.encode(event), line.contents())
 }
 
-fn refuse(line_number: Int, line: InputLine, bad: BadEvent, reject: fn([u8]) fails io.Error) {
+fn refuse(
+  line_number: Int,
+  line: InputLine,
+  bad: BadEvent,
+  edit printer: Printer,
+  reject: fn([u8]) fails io.Error,
+) {
+  printer.flush_before(line.contents())
   complain("line {line_number}: {bad.message}")
   tasks.uncanceled(forever, () => reject(concat([line.bytes, "\n"])))
 }

@@ -36,7 +36,7 @@ def summary(lines):
     refused = Counter(version for _, version, printed in lines if not printed)
     total = sum(refused.values())
     return (
-        [f"upgrades: refused {total} event{'s' * (total != 1)}"] * (total > 0)
+        [f"upgrades: refused {total:,} event{'s' * (total != 1)}"] * (total > 0)
         + [
             f"{version}: {converted[version]} converted, {refused[version]} refused"
             for version in ["version 1", "version 2"]
