@@ -113,8 +113,11 @@ def check_busy(seed, source, reader, size):
     if reader != "prompt":
         time.sleep(0.3)
     run.send_signal(stop)
+    if reader != "prompt":
+        time.sleep(0.5)
+        run.send_signal(stop)  # As an impatient user would.
     if reader == "late":
-        time.sleep(3)
+        time.sleep(2.5)
     if reader != "stalled":
         output += run.stdout.read()
     check_end(run, -stop)
