@@ -52,8 +52,9 @@
 - The counts are the last lines on standard error, after the total of refused events, and have no `upgrades:` before them. A run that ends with 2 prints none.
 - A refused line keeps its CR LF in the rejects, and the first line keeps its byte-order mark.
 - The rejects file is replaced in one step, after the last event has been printed, so a run that fails partway leaves it as it was. So does one whose output is closed, as by `| head`. One that's killed may leave a hidden file beside it, which the next run removes. A pipe or a terminal is written as the run goes.
-- A stopped feed reads no more input, but has 2 s to deal with the whole lines that it has already read. If its output's reader has stalled or gone, the lines from the first unprinted event on are neither refused nor counted. An event of over 4 KB that's partly written gets 6 s more, and is then left cut short and uncounted.
-- A stopped feed waits as long as it takes to write to standard error or to a pipe for its rejects. A second Ctrl-C ends it at once, and leaves the rejects file as it was. So does a signal that comes before it has read its history and opened its files. A signal that it was started to ignore, as by `nohup`, is still ignored.
+- A stopped feed reads no more input, but has 2 s to deal with the whole lines that it has already read. If its output's reader has gone, or takes nothing for 2 s, the lines from the first unprinted event on are neither refused nor counted. An event of over 4 KB that's partly written gets 6 s more, and is then left cut short and uncounted.
+- A stopped feed waits as long as it takes to write to standard error or to a pipe for its rejects. A second Ctrl-C doesn't hurry it, since that would lose the rejects, but QUIT and KILL still end it at once.
+- A signal that comes before a feed has read its history and opened its files ends it at once, and leaves the rejects file as it was. A signal that it was started to ignore, as by `nohup`, is still ignored.
 - The rejects file can't be one that standard input, standard output or standard error is redirected from or to, since it would replace what's there. But a symbolic link to standard error's file, such as `/dev/stderr`, replaces nothing, and the rejects are added among the messages.
 
 ### Extras

@@ -3,7 +3,6 @@ import cli
 import io
 import sockets { Signals }
 import system { Stdin }
-import tasks
 import unix { SignalKind }
 import ./change { replay }
 import ./converter { compile }
@@ -68,9 +67,6 @@ data OutputClosed {}
 
 const events_left_out: u8 = 1
 const could_not_run: u8 = 2
-
-// How long a stopped feed may go on with the whole lines that it has already read.
-const time_to_finish = 2s
 
 spec fn no_event_was_lost() -> Bool {
   io.Reader.read_until never failed
@@ -307,9 +303,7 @@ fn convert_lines(
   var refused = 0, was_stopped = false
   with_rejects(rejects, reject => {
     stop.begin()  // Not before, since opening a named pipe for the rejects may wait for ever.
-    stop.interrupt(time_to_finish, () => {
-      handle_lines(edit reader, edit printer, edit refused, stop, convert, reject)
-    }) catch e {
+    handle_lines(edit reader, edit printer, edit refused, edit stop, convert, reject) catch e {
       if not stop.explains(e) { fail e }
       was_stopped = true
     }
@@ -346,7 +340,7 @@ fn handle_lines(
   edit reader: io.Reader,
   edit printer: Printer,
   edit refused: Int,
-  stop: Stop,
+  edit stop: Stop,
   convert: fn([u8]) -> Event fails BadEvent,
   reject: fn([u8]) fails io.Error,
 ) {
@@ -361,11 +355,11 @@ fn handle_lines(
   claim after read_line returned some(line) { line.is_blank() or convert_line(line) called }
 
   // What's printed is that line's converted event, and a refusal has that line and its number.
-  claim before print_event(event, _, _) {
+  claim before print_event(event, _, _, _) {
     last convert_line returned made and identical(made, event)
   }
 
-  claim before refuse(number, refused_line, _, _, _) {
+  claim before refuse(number, refused_line, _, _, _, _) {
     number == read_line.calls.size
       and not last convert_line returned _
       and last read_line returned some(line)
@@ -391,26 +385,26 @@ fn handle_lines(
   }
 
   var line_number = 0
-  while read_line(edit reader, edit printer, stop) is some(line) {
+  while read_line(edit reader, edit printer, edit stop) is some(line) {
     invariant line_number == read_line.calls.size and refused == refuse.calls.size
     invariant refused > 0 or convert_line never failed
 
     line_number += 1
     if line.is_blank() { continue }
     converted = convert_line(line, convert) catch bad {
-      refuse(line_number, line, bad, edit printer, reject)
+      refuse(line_number, line, bad, edit printer, edit stop, reject)
       refused += 1
       continue
     }
 
-    print_event(converted, line, edit printer)
+    print_event(converted, line, edit printer, edit stop)
   }
 }
 
 // `bytes` has all but the LF, since the rejects have to keep a CR and a byte-order mark.
 data InputLine { bytes: List<u8>, is_first: Bool, has_break: Bool }
 
-fn read_line(edit reader: io.Reader, edit printer: Printer, stop: Stop) -> InputLine? {
+fn read_line(edit reader: io.Reader, edit printer: Printer, edit stop: Stop) -> InputLine? {
   claim if succeeds {
     io.Reader.read_until.calls.size == 1 and match result {
       some(line) => last io.Reader.read_until returned some(bytes) and bytes == line.bytes
@@ -419,17 +413,11 @@ fn read_line(edit reader: io.Reader, edit printer: Printer, stop: Stop) -> Input
   }
 
   start = reader.position()
-  if not tasks.yield_now() {
-    // The time to finish has run out, but what's been converted may as well be printed.
-    tasks.uncanceled(1s, () => printer.flush())
-    fail interruption(reader)
-  }
-
-  bytes = try if reader.buffered().has('\n') {
+  bytes = try if reader.buffered().has('\n') and not stop.is_overdue() {
     reader.read_until('\n')
   } else {
-    printer.flush()
-    await_line(edit reader, stop)
+    printer.flush(edit stop)
+    await_line(edit reader, edit stop)
   }
 
   has_break = reader.position() - start > bytes.size
@@ -437,7 +425,7 @@ fn read_line(edit reader: io.Reader, edit printer: Printer, stop: Stop) -> Input
 }
 
 // Reads more input, unless the run has been stopped.
-fn await_line(edit reader: io.Reader, stop: Stop) -> List<u8>? {
+fn await_line(edit reader: io.Reader, edit stop: Stop) -> List<u8>? {
   start = reader.position()
   if stop.has_come() { fail interruption(reader) }
   bytes = stop.interrupt(0s, () => reader.read_until('\n'))
@@ -467,8 +455,8 @@ fn convert_line(line: InputLine, convert: fn([u8]) -> Event fails BadEvent) -> E
   convert(line.contents())
 }
 
-fn print_event(event: Event, line: InputLine, edit printer: Printer) {
-  printer.print(event_json.encode(event), line.contents())
+fn print_event(event: Event, line: InputLine, edit printer: Printer, edit stop: Stop) {
+  printer.print(event_json.encode(event), line.contents(), edit stop)
 }
 
 fn refuse(
@@ -476,9 +464,10 @@ fn refuse(
   line: InputLine,
   bad: BadEvent,
   edit printer: Printer,
+  edit stop: Stop,
   reject: fn([u8]) fails io.Error,
 ) {
-  printer.flush_before(line.contents())
+  printer.flush_before(line.contents(), edit stop)
   complain("line {line_number}: {bad.message}")
-  tasks.uncanceled(forever, () => reject(concat([line.bytes, "\n"])))
+  reject(concat([line.bytes, "\n"]))
 }

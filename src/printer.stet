@@ -1,7 +1,8 @@
-// Buffers standard output, as io.with_stdout does. But a wait for the reader can be canceled, and
-// it's then known which events were printed.
+// Buffers standard output, as io.with_stdout does. But a wait for the reader can be interrupted,
+// and it's then known which events were printed.
 import io
 import system { Stdout }
+import ./stop { Stop, time_to_finish }
 
 const output_name = "standard output"
 
@@ -21,25 +22,28 @@ pub type Printer {
 pub fn Printer.new() -> Printer { Printer {} }
 
 // `event` is what the line `source` has become.
-pub fn Printer.print(edit self, event: Str, source: [u8]) {
+pub fn Printer.print(edit self, event: Str, source: [u8], edit stop: Stop) {
   @waiting.push(source)
-  if @batch.size + event.size >= batch_size { @flush() }
+  if @batch.size + event.size >= batch_size { @flush(edit stop) }
   @batch.extend(event)
   @batch.push('\n')
   @events += 1
 }
 
 // Prints the events that came before a line which is about to be refused.
-pub fn Printer.flush_before(edit self, source: [u8]) {
+pub fn Printer.flush_before(edit self, source: [u8], edit stop: Stop) {
   @waiting.push(source)
-  @flush()
+  @flush(edit stop)
   @waiting.clear()
 }
 
 // If this fails, the rest of the batch is dropped, and its lines stay in `waiting`.
-pub fn Printer.flush(edit self) {
+pub fn Printer.flush(edit self, edit stop: Stop) {
   if @batch.is_empty() { return }
-  outcome = Stdout.write_unbuffered(@batch, time_to_finish_event.ms())
+  outcome = stop.interrupt(time_to_finish, () => {
+    Stdout.write_unbuffered(@batch, time_to_finish_event.ms())
+  })
+
   printed = match outcome {
     :done => @events
     :torn(size) => @batch[..size].count(byte => byte == '\n')
