@@ -135,8 +135,9 @@ With `--keep-extras`, no event is printed with an extra missing or changed. Two 
 - Putting them back gives each its own name and value, and changes or fills no field of the target. This step refuses the event exactly when an extra has the name of one of the target's fields or groups, or lies inside a field. An object that joins a group has been read as one extra for each key by then.
 
 Proved of how `convert`, `replay` and `feed` go through their input:
-- Unless reading or writing fails, they read it to its end. For a file, that's where it ended when it was opened.
+- Unless reading or writing fails, or a feed is stopped, they read it to its end. For a file, that's where it ended when it was opened.
 - Each line that isn't blank is dealt with once, and in order. Either its converted event is sent to be printed, or the line is sent to be refused, unchanged and with its own number.
+- No event is left waiting to be printed when the input has been read to its end.
 - The exit code isn't 0 if a line couldn't be read, converted or printed, and it's only 0 once the file has been checked and found not to have grown.
 
 Proved of `compile`: it prints nothing on standard output until it has saved or removed its last file.
@@ -155,6 +156,8 @@ Only tested:
 - Reading and writing extras, and that each command sets them aside and puts them back by the right versions' fields.
 - That an extra is kept when its group is moved or deleted, that an object joins the target's group of its name, and that an event with extras can come back from either direction.
 - That `feed` prints what the converter gives, that it goes back wherever `compile` offers a reverse converter, its counts, and writing its rejects file.
+- What a stopped feed prints, refuses and counts, and that it ends by its signal. [test/signals.py](test/signals.py) stops it while it's reading, compiling and waiting for its output's reader.
+- That the rejects never replace another of the run's files.
 - That the report has an entry for each field, and the rest of its words, such as where a field goes.
 - That a reported loss is real, and that a pair which loses nothing does get a reverse converter. NOTES.md has a rare exception.
 - That `compile` writes a reverse converter only when one can be built, and leaves no outdated one beside a new converter.

@@ -352,6 +352,7 @@ fn handle_lines(
       and print_event.calls.size + refuse.calls.size == convert_line.calls.size
   }
 
+  claim if succeeds { printer.batch.is_empty() }
   claim after read_line returned some(line) { line.is_blank() or convert_line(line) called }
 
   // What's printed is that line's converted event, and a refusal has that line and its number.
@@ -405,6 +406,7 @@ fn handle_lines(
 data InputLine { bytes: List<u8>, is_first: Bool, has_break: Bool }
 
 fn read_line(edit reader: io.Reader, edit printer: Printer, edit stop: Stop) -> InputLine? {
+  claim if succeeds and result is none { printer.batch.is_empty() }
   claim if succeeds {
     io.Reader.read_until.calls.size == 1 and match result {
       some(line) => last io.Reader.read_until returned some(bytes) and bytes == line.bytes

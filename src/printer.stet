@@ -13,7 +13,7 @@ const batch_size = 4096
 const time_to_finish_event = 6s
 
 pub type Printer {
-  batch: List<u8> = [],
+  pub readonly batch: List<u8> = [],
   events: Int = 0,  // How many the batch has.
   // The lines of input whose outcome is waiting for the output. The batch's own come first.
   pub readonly waiting: List<List<u8>> = [],
@@ -23,6 +23,11 @@ pub fn Printer.new() -> Printer { Printer {} }
 
 // `event` is what the line `source` has become.
 pub fn Printer.print(edit self, event: Str, source: [u8], edit stop: Stop) {
+  claim if succeeds {
+    @batch == old @batch + event.bytes + ['\n']
+      or (Printer.flush returned _ and @batch == event.bytes + ['\n'])
+  }
+
   @waiting.push(source)
   if @batch.size + event.size >= batch_size { @flush(edit stop) }
   @batch.extend(event)
@@ -39,6 +44,11 @@ pub fn Printer.flush_before(edit self, source: [u8], edit stop: Stop) {
 
 // If this fails, the rest of the batch is dropped, and its lines stay in `waiting`.
 pub fn Printer.flush(edit self, edit stop: Stop) {
+  claim if succeeds { @batch.is_empty() }
+  claim if succeeds and not (old @batch).is_empty() {
+    last Stdout.write_unbuffered(sent, _) returned :done and sent == old @batch
+  }
+
   if @batch.is_empty() { return }
   outcome = stop.interrupt(time_to_finish, () => {
     Stdout.write_unbuffered(@batch, time_to_finish_event.ms())
