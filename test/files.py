@@ -12,17 +12,20 @@ FEED = [PROGRAM, "feed", "history", "2", "--stamp", "v", "--unstamped", "1"]
 REASON, TOTAL = b"upgrades: line 2: a can't be 1\n", b"upgrades: refused 1 event\n"
 
 
-def check_rejects(rejects, has_named_events):
+def check_rejects(rejects, way):
     """Whatever the rejects are called, none of the run's other files loses a byte."""
-    before = {"history": HISTORY, "events": GOOD + BAD, "output": b"old\n", "log": b"old\n"}
+    header = b"header\n" if way == "partly read" else b""
+    before = {"history": HISTORY, "events": header + GOOD + BAD, "output": b"old\n", "log": b"old\n"}
     for name, contents in before.items():
         Path(name).write_bytes(contents)
         Path(f"hard_{name}").unlink(missing_ok=True)
         os.link(name, f"hard_{name}")
 
-    command = FEED + ["--rejects", rejects] + ["events"] * has_named_events
-    with open("events") as events, open("output", "a") as output, open("log", "a") as log:
-        source = subprocess.DEVNULL if has_named_events else events
+    command = FEED + ["--rejects", rejects] + ["events"] * (way == "named")
+    mode = "r+" if way == "writable" else "r"
+    with open("events", mode) as events, open("output", "a") as output, open("log", "a") as log:
+        os.lseek(events.fileno(), len(header), os.SEEK_SET)
+        source = subprocess.DEVNULL if way == "named" else events
         code = subprocess.run(command, stdin=source, stdout=output, stderr=log).returncode
 
     after = {name: Path(name).read_bytes() for name in before}
@@ -46,8 +49,8 @@ def check_all_rejects():
     spellings = ["", "./", f"{os.getcwd()}/", "here/", "hard_", "soft_"]
     names = [spelling + name for spelling, name in product(spellings, files)]
     names += ["/dev/stdout", "/dev/fd/1", "/dev/stderr", "/dev/fd/2", "soft_stderr"]
-    for rejects, has_named_events in product(names, [True, False]):
-        check_rejects(rejects, has_named_events)
+    for rejects, way in product(names, ["named", "redirected", "writable", "partly read"]):
+        check_rejects(rejects, way)
 
 
 def add(contents, name="events"):
