@@ -2,7 +2,7 @@
 import cli
 import io
 import sockets { Signals }
-import system { Stdin }
+import system
 import unix { SignalKind }
 import ./change { replay }
 import ./converter { compile }
@@ -281,10 +281,11 @@ fn check_rejects(rejects: cli.File, history_file: cli.File, events: cli.File?) {
 
 fn is_plain_file(file: cli.File) -> Bool { io.stat_no_follow(file.path())?.kind is some(:file) }
 
-// Standard input may be redirected from a file.
+// Standard input may be redirected from a file, even one that can only be read as a stream.
 fn stat_of_events(events: cli.File?) -> io.Stat? {
   if events is some(file) { return io.stat(file.path()) }
-  if Stdin.stat_file() is :ok(found) { found } else { none }
+  found = try io.stat("/dev/stdin")
+  if found.kind is :file { found } else { none }
 }
 
 // One bad event doesn't hold up those after it, but it's reported and fails the run. Returns the
