@@ -1,8 +1,8 @@
 # Notes
 
 ## Open questions
-- **Is it right that a reverse converter does merge one?** Once the group `scan` has been renamed, the `scan.rssi` that's left behind is read as the extra `scan`. Rules 3 and 9 clash there, and rule 3 is kept: going back, the object's keys rejoin the older version's group.
-- **May a group that's left behind be ordered by its own name?** By whole names, `scan-id` comes before `scan.rssi`. But if the target has no group `scan`, a second `feed` reads that as one extra, and would put it first. Rule 8 is kept, so every command puts it there the first time.
+- **Should a feed keep its rejects when its output fails?** If its output is closed, as by `| head`, or the disk is full, and no signal has come, it still leaves the rejects file as it was. I read "when a feed ends", in rule 7, as reaching the end of its input. But lines that were refused from a pipe are then gone.
+- **How long should a stopped feed wait for a reader that has stalled?** The ticket gives no time. I chose 2 s, and 6 s more for a long event that's partly written, so that it usually ends before a supervisor kills it. Waiting for ever would print every line that it had read, but TERM might then never end it.
 
 ## Rules that must always hold
 1. A direct converter gives exactly the record that I'd get by applying every change in order.
@@ -28,6 +28,12 @@
 - A direct converter doesn't have to be faster than `replay`. It's slower on a split into dozens of fields, since each is worked out by itself.
 - Whatever is nested more than 10,000 levels deep passes through unchecked. If a move brings it up into reach, a second `feed` may respell it, or refuse it for a repeated key. That's an exception to rule 8.
 - The stamp may have a name that's only used in the middle of a version, as `tmp` is in `move a to tmp  move b to a  move tmp to b`.
+- An extra's object joins the target's group of its name, in either direction. So the `scan.rssi` that's left behind when `scan` is renamed rejoins that group on the way back.
+- A group that's left behind is ordered by its own name. If the target has no group `scan`, `scan.rssi` comes before `scan-id`, which is where a second `feed` would put it.
+- A converter file is refused if it has a code that isn't JSON, or a name that's both a field and a group. Other edits aren't noticed.
+- A feed that meets hundreds of versions may be slow.
+- If two feeds at once have the same rejects file, it ends up with only the lines of the last to finish, with no warning.
+- `convert` and `replay` carry an outdated stamp along as an extra.
 
 ### Events, histories and converters
 - The order of keys and a group with no fields in it aren't information. Fields are written in the order of their whole names, and empty groups are left out, so a round trip gives back the same fields and not the same bytes.
@@ -42,7 +48,6 @@
 - A version's name is made of digits, small letters, dots and underscores. A pair names the older version first.
 - A required field with a single code carries no information, so it survives even its deletion.
 - If a split makes a part that no old event reaches, the report lists it as new, and the old field doesn't go to it. Codes that are all mapped to one are said to merge.
-- A converter file is refused if it has a code that isn't JSON, or a name that's both a field and a group. Other edits aren't noticed.
 - Compiling a pair again replaces its files, and removes its reverse converter if it now loses information. Other pairs' files are left alone. The files are listed once they've all been written, so a run that fails lists none.
 
 ### Feeds

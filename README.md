@@ -70,6 +70,8 @@ A run that can't start exits with 2, prints no event and leaves FILE as it was.
 
 A live feed can be stopped by Ctrl-C, or by INT, TERM or HUP. It then replaces FILE with the lines refused so far, gives the total and the counts of the lines that it dealt with, and ends by that signal. A line that has only partly arrived is neither printed nor refused.
 
+**A feed that meets hundreds of versions can be slow,** since it compiles a converter for each. With a field of 10,000 codes, one that met 500 versions took a minute.
+
 ## A vendor's extra keys
 
 An event with a field too many is refused. With `--keep-extras`, `convert`, `replay` and `feed` carry such keys into the printed event instead, in either direction. Converters needn't be compiled again.
@@ -81,6 +83,8 @@ An event with a field too many is refused. With `--keep-extras`, `convert`, `rep
 An extra is a key that's neither a field nor a group of the event's own version, and isn't the stamp. It may be at the top, in one of that version's groups or in a group that holds the stamp. Its key may have any character but a dot, and its value is any JSON, written as an `any` value is. The history's changes don't act on it, so `scan.rssi` stays `scan.rssi` when the group `scan` is renamed, and a reverse converter puts the two together again.
 
 An extra is never dropped, and never passes for a field. So an event is refused if an extra has the name of a field of the version that it's going to, or lies inside such a field. An extra that has the name of one of that version's groups joins the group, if it's an object that isn't empty and its keys could all be extras there. In the example, a version 1 event can take `"scan":{"rssi":-70}` to version 3, but not `"scan":{}`, `"scan":7`, `"scan":{"depot":"X"}` or an extra `service`.
+
+**Stamped events belong in `feed`.** To `convert` and `replay` a stamp is just an extra, so they carry it along outdated. A later `feed` would believe it, and could map the event's codes a second time with no warning.
 
 ## Writing a history
 

@@ -39,3 +39,6 @@ I found no bug. I looked where the review above didn't, and its five questions s
 9. **Should a lone CR end a comment in a history?** `version 1\rfield a text\rversion 2 # d\rrename a to b\r` compiles with no warning, to a converter that doesn't rename `a`. Such files are rare, and the example in that form is refused.
 
 On question 5: declaring `codes` doesn't help if there are many. With 10,000 codes, and 500 versions that each map one and allow one, a feed with one event of each version took 58 s and 440 MB. Compiling the oldest pair took 0.2 s.
+
+## The owner's answers
+Questions 1, 2, 3, 6 and 9 were faults, and have been fixed. On 4, 5, 7 and 8, the owner accepts what the program does. NOTES.md has those decisions, and README.md warns of 5 and 8.
