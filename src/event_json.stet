@@ -107,6 +107,7 @@ pub fn encode(event: Event) -> Text {
   fields.sort()
 
   var out = ""
+  out.reserve(32 * fields.size)  // This is usually enough, and saves growing it several times.
   encode_group(event, fields, 0, edit out)
   out
 }
