@@ -168,4 +168,4 @@ Only tested:
 
 [test/model.py](test/model.py) compares the built program with an independent model, on random histories of up to 10,000 versions. It draws every statement and type, groups, mistaken statements and pairs that start at later versions. It sends mixes of good and bad lines in both directions, and checks each report against what becomes of the field's values. It also sends mixed feeds, checks their rejects and counts, and feeds the output in again. It does so with extras too, whose names often clash with the versions' own.
 
-Speed, measured by hand: a million of the example's events convert in about a second. A million mixed ones take 1.2 times as long in `feed`, which holds one line at a time and only compiles the versions that it meets. Two extras in each event make a run take about 1.6 times as long. Compiling takes time that grows with the square of the number of fields, or of the changes to one field: 20,000 renamed fields take 3 s, and 10,000 mappings of one field up to 4 s. A split into 50 fields takes three times as long in `convert` as in `replay`.
+Speed, measured by hand: a million of the example's events convert in about a second. A million mixed ones take 1.2 times as long in `feed`, which holds only a small batch of lines at a time and only compiles the versions that it meets. Two extras in each event make a run take about 1.6 times as long. Compiling takes time that grows with the square of the number of fields, or of the changes to one field: 20,000 renamed fields take 3 s, and 10,000 mappings of one field up to 4 s. A split into 50 fields takes three times as long in `convert` as in `replay`.

@@ -14,8 +14,8 @@ REASON, TOTAL = b"upgrades: line 2: a can't be 1\n", b"upgrades: refused 1 event
 
 def check_rejects(rejects, way):
     """Whatever the rejects are called, none of the run's other files loses a byte."""
-    header = b"header\n" if way == "partly read" else b""
-    before = {"history": HISTORY, "events": header + GOOD + BAD, "output": b"old\n", "log": b"old\n"}
+    header, old = b"header\n" if way == "partly read" else b"", b"old\n"
+    before = {"history": HISTORY, "events": header + GOOD + BAD, "output": old, "log": old}
     for name, contents in before.items():
         Path(name).write_bytes(contents)
         Path(f"hard_{name}").unlink(missing_ok=True)

@@ -49,7 +49,8 @@ def summary(lines):
 def check_accounts(folder, source, output):
     """The output, the refusals, the rejects and the counts all cover the same first lines."""
     log = (folder / "log").read_text().splitlines()
-    reported = [int(found[1]) for line in log if (found := re.match(r"upgrades: line (\d+):", line))]
+    refusals = [re.match(r"upgrades: line (\d+):", line) for line in log]
+    reported = [int(refusal[1]) for refusal in refusals if refusal]
     lines = list(islice(source, output.count("\n") + len(reported)))
     assert output == "".join(printed for _, _, printed in lines if printed)
     assert reported == [number for number, (_, _, printed) in enumerate(lines, 1) if not printed]
@@ -167,7 +168,7 @@ def check_hangup(seed, stream):
 
 
 def check_slow_history():
-    """Lines that have been read can't hold the feed up for long, even if each compiles a version."""
+    """Lines that have been read can't hold a feed up for long, even if each compiles a version."""
     folder = Path("slow")
     versions = [f'version {n} map a "x{n}" => "y"' for n in range(1, 4001)]
     Path("long").write_text("\n".join(["version 0 field a text", *versions]))
@@ -202,9 +203,12 @@ Path("history").write_text("version 1  field a text  version 2  rename a to b")
 with ThreadPoolExecutor(20) as pool:
     busy = product(["file", "pipe"], ["prompt", "prompt", "late", "stalled"], [1, 100_000])
     checks = [pool.submit(check_busy, seed, *case) for seed, case in enumerate(busy)]
-    checks += [pool.submit(check_slow_history), pool.submit(check_unchanged)]
+    checks.append(pool.submit(check_slow_history))
 for check in checks:
     check.result()
+
+# These close a pipe, so they run alone. A child that's starting would hold it open for a moment.
+check_unchanged()
 for seed, case in enumerate(list(product([False, True], repeat=2)) * 3):
     check_pipeline(seed, *case)
 for seed, stream in enumerate(["stdin", "stdout"]):
