@@ -1,9 +1,5 @@
 # Notes
 
-## Open questions
-- **Should a feed keep its rejects when its output fails?** If its output is closed, as by `| head`, or the disk is full, and no signal has come, it still leaves the rejects file as it was. I read "when a feed ends", in rule 7, as reaching the end of its input. But lines that were refused from a pipe are then gone.
-- **How long should a stopped feed wait for a reader that has stalled?** The ticket gives no time. I chose 2 s, and 6 s more for a long event that's partly written, so that it usually ends before a supervisor kills it. Waiting for ever would print every line that it had read, but TERM might then never end it.
-
 ## Rules that must always hold
 1. A direct converter gives exactly the record that I'd get by applying every change in order.
 2. A field that was deleted and later recreated never inherits its old value.
@@ -56,7 +52,7 @@
 - A line counts under `no version` if its stamp names no version, if it has none and there's no `--unstamped`, or if it can't be read as a JSON object, which includes repeating a key and having half a surrogate pair.
 - The counts are the last lines on standard error, after the total of refused events, and have no `upgrades:` before them. A run that ends with 2 prints none.
 - A refused line keeps its CR LF in the rejects, and the first line keeps its byte-order mark.
-- The rejects file is replaced in one step, after the last event has been printed, so a run that fails partway leaves it as it was. So does one whose output is closed, as by `| head`. One that's killed may leave a hidden file beside it, which the next run removes. A pipe or a terminal is written as the run goes.
+- The rejects file is replaced in one step, after the last event has been printed, so a run that fails partway leaves it as it was. So does one whose output fails with no signal, as after `| head` or on a full disk. One that's killed may leave a hidden file beside it, which the next run removes. A pipe or a terminal is written as the run goes.
 - A stopped feed reads no more input, but has 2 s to deal with the whole lines that it has already read. If its output's reader has gone, or takes nothing for 2 s, the lines from the first unprinted event on are neither refused nor counted. An event of over 4 KB that's partly written gets 6 s more, and is then left cut short and uncounted.
 - A stopped feed waits as long as it takes to write to standard error or to a pipe for its rejects. A second Ctrl-C doesn't hurry it, since that would lose the rejects, but QUIT and KILL still end it at once.
 - A signal that comes before a feed has read its history and opened its files ends it at once, and leaves the rejects file as it was. A signal that it was started to ignore, as by `nohup`, is still ignored.
