@@ -1,4 +1,4 @@
-// The `upgrades` command. Only this module and its printer use files or streams.
+// The `upgrades` command.
 import cli
 import io
 import sockets { Signals }
@@ -10,8 +10,10 @@ import ./converter_file { ConverterFile }
 import ./event { BadEvent, Event }
 import ./event_json
 import ./extras { Carrier }
+import ./failure { Failure }
 import ./feed { Feed }
 import ./history { History }
+import ./pair_files
 import ./parser
 import ./printer { Printer, is_closed_output }
 import ./report
@@ -58,9 +60,6 @@ FeedOptions is cli.Cli {
   unstamped as "--unstamped VERSION",
   rejects as "--rejects FILE"
 }
-
-// A failure that ends the run.
-data Failure { message: Text }
 
 // The events' reader has gone, which ends the run quietly.
 data OutputClosed {}
@@ -145,46 +144,8 @@ fn print_reports(spans: [History]) {
 }
 
 fn emit(file: cli.File, pairs: [Text], folder: Path) {
-  written = save_pairs(read_spans(file, pairs), file.path(), folder)
+  written = pair_files.save(read_spans(file, pairs), file.path(), folder)
   io.write_stdout(written.map(name => "wrote {name}\n").join(""))
-}
-
-// Returns the names of the files that it wrote.
-fn save_pairs(spans: [History], history_path: Path, folder: Path) -> List<Text> {
-  io.make_folders(folder)
-  _lock = io.lock("{folder}/")  // Two runs at once could otherwise mix their files for one pair.
-  spans.flat_map(span => save_pair(span, history_path, folder))
-}
-
-fn save_pair(span: History, history_path: Path, folder: Path) -> List<Text> {
-  converter = compile(span.schema, span.changes())
-  forward = ConverterFile {
-    older: span.oldest(),
-    newer: span.newest(),
-    direction: :forward,
-    converter,
-  }
-
-  backward = ConverterFile { ..forward, direction: :backward }
-  report_name = "{span.oldest()}-to-{span.newest()}.txt"
-  for name in [forward.name(), backward.name(), report_name] {
-    if io.is_same_file(history_path, "{folder}/{name}") {
-      fail Failure { message: "writing {name} would replace the history" }
-    }
-  }
-
-  var files: List<(Text, Text)> = [
-    (forward.name(), forward.encode()),
-    (report_name, report.write(span, converter)),
-  ]
-  if Reverse.of(converter) is not none { files.push((backward.name(), backward.encode())) }
-
-  // The history may have changed since an earlier run. That run's reverse converter and report go
-  // first, so that they're never left beside a converter that they don't belong to.
-  io.remove("{folder}/{backward.name()}")
-  io.remove("{folder}/{report_name}")
-  for (name, contents) in files { io.save("{folder}/{name}", contents) }
-  files.map(((name, _)) => name)
 }
 
 fn read_converter(file: cli.File) -> ConverterFile {
