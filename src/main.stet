@@ -16,6 +16,7 @@ import ./history { History }
 import ./pair_files
 import ./parser
 import ./printer { Printer, is_closed_output }
+import ./rejects_file
 import ./report
 import ./reverse { Reverse }
 import ./route { Route }
@@ -200,7 +201,7 @@ fn start_feed(file: cli.File, target: Str, options: FeedOptions) -> Feed {
 
 fn feed_events(file: cli.File, target: Str, options: FeedOptions) -> u8 {
   var feed = start_feed(file, target, options)
-  if options.rejects is some(rejects) { check_rejects(rejects, file, options.events) }
+  if options.rejects is some(rejects) { rejects_file.check(rejects, file, options.events) }
   var printer = Printer(), stop = Stop(is_wanted: true)
   exit_code = convert_lines(
     options.events,
@@ -222,33 +223,6 @@ fn feed_events(file: cli.File, target: Str, options: FeedOptions) -> u8 {
   exit_code
 }
 
-// The rejects mustn't take the place of another of the run's files, under any name.
-fn check_rejects(rejects: cli.File, history_file: cli.File, events: cli.File?) {
-  replaced = io.stat(rejects.path()) else return
-  others = [
-    ("history", io.stat(history_file.path())),
-    ("events", stat_of_events(events)),
-    // A pipe or a terminal isn't replaced, so the output may share it.
-    ("output", if replaced.kind is :file { io.stat("/dev/stdout") } else { none }),
-    // Nor is standard error's file, if it's reached by a link such as /dev/stderr.
-    ("error output", if is_plain_file(rejects) { io.stat("/dev/stderr") } else { none }),
-  ]
-  for (what, other) in others {
-    if other is some(found) and found.is_same_file(replaced) {
-      fail Failure { message: "writing {rejects} would replace the {what}" }
-    }
-  }
-}
-
-fn is_plain_file(file: cli.File) -> Bool { io.stat_no_follow(file.path())?.kind is some(:file) }
-
-// Standard input may be redirected from a file, even one that can only be read as a stream.
-fn stat_of_events(events: cli.File?) -> io.Stat? {
-  if events is some(file) { return io.stat(file.path()) }
-  found = try io.stat("/dev/stdin")
-  if found.kind is :file { found } else { none }
-}
-
 // One bad event doesn't hold up those after it, but it's reported and fails the run. Returns the
 // exit code.
 fn convert_lines(
@@ -263,7 +237,7 @@ fn convert_lines(
   file = if events is some(named) { io.open(named.path()) } else { io.open_stdin() }
   var reader = if file is some(opened) { opened.reader() } else { io.stdin() }
   var refused = 0, was_stopped = false
-  with_rejects(rejects, reject => {
+  rejects_file.write(rejects, reject => {
     stop.begin()  // Not before, since opening a named pipe for the rejects may wait for ever.
     handle_lines(edit reader, edit printer, edit refused, edit stop, convert, reject) catch e {
       if not stop.explains(e) { fail e }
@@ -286,15 +260,6 @@ fn convert_lines(
 // which may lead to another by now.
 fn has_grown(file: io.File?, reader: io.Reader) -> Bool {
   file is some(opened) and reader.size() is some(size) and opened.size() > size
-}
-
-// The file is only replaced if `fill` succeeds. With no file, the lines are dropped.
-fn with_rejects(rejects: cli.File?, fill: fn(fn([u8]) fails io.Error) fails io.Error) {
-  if rejects is some(file) {
-    io.save_or_print(file.path(), fill)
-  } else {
-    fill(_ => {})
-  }
 }
 
 // `refused` counts the lines that it refuses. It fails if the run is stopped.
