@@ -13,6 +13,7 @@ import ./extras { Carrier }
 import ./failure { Failure }
 import ./feed { Feed }
 import ./history { History }
+import ./line_reader { Line, LineReader }
 import ./pair_files
 import ./parser
 import ./printer { Printer, is_closed_output }
@@ -73,7 +74,7 @@ spec fn no_event_was_lost() -> Bool {
     and convert_line never failed
     and print_event never failed
     and Printer.flush never failed
-    and not has_grown returned true
+    and not LineReader.has_grown returned true
 }
 
 spec fn nothing_was_printed() -> Bool {
@@ -232,10 +233,11 @@ fn convert_lines(
   edit stop: Stop,
   convert: fn([u8]) -> Event fails BadEvent,
 ) -> u8 {
-  claim if succeeds and result == 0 { no_event_was_lost() and last has_grown returned false }
+  claim if succeeds and result == 0 {
+    no_event_was_lost() and last LineReader.has_grown returned false
+  }
 
-  file = if events is some(named) { io.open(named.path()) } else { io.open_stdin() }
-  var reader = if file is some(opened) { opened.reader() } else { io.stdin() }
+  var reader = LineReader.open(events?.path())
   var refused = 0, was_stopped = false
   rejects_file.write(rejects, reject => {
     stop.begin()  // Not before, since opening a named pipe for the rejects may wait for ever.
@@ -247,31 +249,25 @@ fn convert_lines(
     if is_closed_output(e) { fail OutputClosed {} } else { fail e }
   }
 
-  grew = has_grown(file, reader)
+  grew = reader.has_grown()
   if grew {
-    complain("\"{reader.name}\" grew during the run, and what was added wasn't read")
+    complain("\"{reader.name()}\" grew during the run, and what was added wasn't read")
   }
 
   if refused > 0 { complain("refused {refused.with_noun("event", "events")}") }
   if was_stopped or grew or refused > 0 { events_left_out } else { 0 }
 }
 
-// A reader stops at the size that its file had at first. This asks the open file and not its name,
-// which may lead to another by now.
-fn has_grown(file: io.File?, reader: io.Reader) -> Bool {
-  file is some(opened) and reader.size() is some(size) and opened.size() > size
-}
-
 // `refused` counts the lines that it refuses. It fails if the run is stopped.
 fn handle_lines(
-  edit reader: io.Reader,
+  edit reader: LineReader,
   edit printer: Printer,
   edit refused: Int,
   edit stop: Stop,
   convert: fn([u8]) -> Event fails BadEvent,
   reject: fn([u8]) fails io.Error,
 ) {
-  require refused == 0
+  require refused == 0, reader.lines_read == 0
 
   // The input is read to its end, and each line that isn't blank is either printed or refused.
   claim if succeeds {
@@ -287,8 +283,8 @@ fn handle_lines(
     last convert_line returned made and identical(made, event)
   }
 
-  claim before refuse(number, refused_line, _, _, _, _) {
-    number == read_line.calls.size
+  claim before refuse(refused_line, _, _, _, _) {
+    refused_line.number == read_line.calls.size
       and not last convert_line returned _
       and last read_line returned some(line)
       and line == refused_line
@@ -312,15 +308,13 @@ fn handle_lines(
     refused == refuse.calls.size and (refused > 0 or no_event_was_lost())
   }
 
-  var line_number = 0
   while read_line(edit reader, edit printer, edit stop) is some(line) {
-    invariant line_number == read_line.calls.size and refused == refuse.calls.size
+    invariant reader.lines_read == read_line.calls.size and refused == refuse.calls.size
     invariant refused > 0 or convert_line never failed
 
-    line_number += 1
     if line.is_blank() { continue }
     converted = convert_line(line, convert) catch bad {
-      refuse(line_number, line, bad, edit printer, edit stop, reject)
+      refuse(line, bad, edit printer, edit stop, reject)
       refused += 1
       continue
     }
@@ -329,10 +323,7 @@ fn handle_lines(
   }
 }
 
-// `bytes` has all but the LF, since the rejects have to keep a CR and a byte-order mark.
-data InputLine { bytes: List<u8>, is_first: Bool, has_break: Bool }
-
-fn read_line(edit reader: io.Reader, edit printer: Printer, edit stop: Stop) -> InputLine? {
+fn read_line(edit reader: LineReader, edit printer: Printer, edit stop: Stop) -> Line? {
   claim if succeeds and result is none { printer.batch.is_empty() }
   claim if succeeds {
     io.Reader.read_until.calls.size == 1 and match result {
@@ -341,62 +332,41 @@ fn read_line(edit reader: io.Reader, edit printer: Printer, edit stop: Stop) -> 
     }
   }
 
-  start = reader.position()
-  bytes = try if reader.buffered().has('\n') and not stop.is_overdue() {
-    reader.read_until('\n')
-  } else {
-    printer.flush(edit stop)
-    await_line(edit reader, edit stop)
-  }
-
-  has_break = reader.position() - start > bytes.size
-  InputLine { bytes, is_first: start == 0, has_break }
+  if reader.has_line_ready() and not stop.is_overdue() { return reader.read() }
+  printer.flush(edit stop)
+  await_line(edit reader, edit stop)
 }
 
 // Reads more input, unless the run has been stopped.
-fn await_line(edit reader: io.Reader, edit stop: Stop) -> List<u8>? {
-  start = reader.position()
+fn await_line(edit reader: LineReader, edit stop: Stop) -> Line? {
   if stop.has_come() { fail interruption(reader) }
-  bytes = stop.interrupt(0s, () => reader.read_until('\n'))
+  line = stop.interrupt(0s, () => reader.read())
 
   // The signal may have ended the input's writer too, partway through a line.
-  is_whole = bytes is some(found) and reader.position() - start > found.size
-  if not is_whole and stop.has_come() { fail interruption(reader) }
-  bytes
+  if line?.has_break != true and stop.has_come() { fail interruption(reader) }
+  line
 }
 
-fn interruption(reader: io.Reader) -> io.Error { io.Error { path: reader.name, reason: :canceled } }
-
-fn InputLine.contents(self) -> [u8] {
-  // Nothing is dropped but a byte-order mark and a CR.
-  claim @bytes == result
-    or @bytes == result + ['\r']
-    or @bytes == "\u{feff}".bytes + result
-    or @bytes == "\u{feff}".bytes + result + ['\r']
-
-  text = if @has_break { @bytes.strip_suffix("\r") else @bytes } else { @bytes }
-  if @is_first { text.strip_prefix("\u{feff}") else text } else { text }
+fn interruption(reader: LineReader) -> io.Error {
+  io.Error { path: reader.name(), reason: :canceled }
 }
 
-fn InputLine.is_blank(self) -> Bool { @contents().trim().is_empty() }
-
-fn convert_line(line: InputLine, convert: fn([u8]) -> Event fails BadEvent) -> Event {
+fn convert_line(line: Line, convert: fn([u8]) -> Event fails BadEvent) -> Event {
   convert(line.contents())
 }
 
-fn print_event(event: Event, line: InputLine, edit printer: Printer, edit stop: Stop) {
+fn print_event(event: Event, line: Line, edit printer: Printer, edit stop: Stop) {
   printer.print(event_json.encode(event), line.contents(), edit stop)
 }
 
 fn refuse(
-  line_number: Int,
-  line: InputLine,
+  line: Line,
   bad: BadEvent,
   edit printer: Printer,
   edit stop: Stop,
   reject: fn([u8]) fails io.Error,
 ) {
   printer.flush_before(line.contents(), edit stop)
-  complain("line {line_number}: {bad.message}")
+  complain("line {line.number}: {bad.message}")
   reject(concat([line.bytes, "\n"]))
 }

@@ -58,7 +58,7 @@ test "bad events are reported by line, and the rest are still converted" with sc
 const recoded = "version 1 field st codes 1, 2  version 2 map st 1 => 3  allow st 4"
 
 // What a line of input becomes in each direction of that history, or "" if nothing is written.
-table Line   | source: Str        | upgraded: Str | restored: Str {
+table Sample | source: Str        | upgraded: Str | restored: Str {
   old_code   | `{"st":1}`         | `{"st":3}`    | ""
   kept_code  | `{"st":2}`         | `{"st":2}`    | `{"st":2}`
   new_code   | `{"st":3}`         | ""            | `{"st":1}`
@@ -78,7 +78,7 @@ table Way  | command: Str {
   replay   | "replay recoded 1:2"
 }
 
-fn check_lines(way: Way, lines: [Line]) {
+fn check_lines(way: Way, lines: [Sample]) {
   var stdout = "", complaints = List<Text>()
   for index, line in lines {
     written = if way is :backward { line.restored } else { line.upgraded }
@@ -100,7 +100,7 @@ fn check_lines(way: Way, lines: [Line]) {
 }
 
 test "in any mix of lines, each event is converted or else refused by its number" (
-  lines: List<Line>,
+  lines: List<Sample>,
 ) with scenarios {
   with_tool(() => {
     write_file("recoded", recoded)
