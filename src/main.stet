@@ -2,18 +2,18 @@
 import cli
 import io
 import sockets { Signals }
-import system
 import unix { SignalKind }
 import ./change { replay }
 import ./converter { compile }
 import ./converter_file { ConverterFile }
 import ./event { BadEvent, Event }
 import ./event_json
+import ./event_loop { EventLoop, no_event_was_lost }
 import ./extras { Carrier }
-import ./failure { Failure }
+import ./failure { Failure, complain }
 import ./feed { Feed }
 import ./history { History }
-import ./line_reader { Line, LineReader }
+import ./line_reader { LineReader }
 import ./pair_files
 import ./parser
 import ./printer { Printer, is_closed_output }
@@ -22,7 +22,6 @@ import ./report
 import ./reverse { Reverse }
 import ./route { Route }
 import ./stamp { Stamp }
-import ./stop { Stop }
 
 // Compiles a history of format changes into direct converters for tracking events.
 type Command =
@@ -63,18 +62,10 @@ FeedOptions is cli.Cli {
   rejects as "--rejects FILE"
 }
 
-// The events' reader has gone, which ends the run quietly.
-data OutputClosed {}
-
-const events_left_out: u8 = 1
 const could_not_run: u8 = 2
 
-spec fn no_event_was_lost() -> Bool {
-  io.Reader.read_until never failed
-    and convert_line never failed
-    and print_event never failed
-    and Printer.flush never failed
-    and not LineReader.has_grown returned true
+spec fn every_event_was_printed() -> Bool {
+  no_event_was_lost() and last LineReader.has_grown returned false
 }
 
 spec fn nothing_was_printed() -> Bool {
@@ -93,20 +84,21 @@ fn main() -> u8 {
 
   command = cli.read<Command>("upgrades") catch e { return cli.report(e) }
   run(command) catch e {
+    // A stream of events ends quietly once its reader has gone.
+    is_stream = command is :convert(..) | :replay(..) | :feed(..)
+    if is_stream and e is io.Error(reason) and is_closed_output(reason) {
+      Signals.exit_with_signal(:pipe)
+      return SignalKind.pipe.exit_code()
+    }
+
     complain(match e {
       Failure(own) => own.message
       io.Error(reason) => "{reason}"
-      OutputClosed(_) => {
-        Signals.exit_with_signal(:pipe)
-        return SignalKind.pipe.exit_code()
-      }
     })
 
     could_not_run
   }
 }
-
-fn complain(message: Str) { io.print_error("upgrades: {system.unquoted_line(message)}") }
 
 // Returns the exit code.
 fn run(command: Command) -> u8 {
@@ -183,10 +175,13 @@ fn replay_events(span: History, input: Input) -> u8 {
   })
 }
 
-// With no rejects or counts to finish, there's no need to catch signals.
+// With no rejects or counts to finish, there's no need to hold signals.
 fn convert_input(input: Input, convert: fn([u8]) -> Event fails BadEvent) -> u8 {
-  var printer = Printer(), stop = Stop(is_wanted: false)
-  convert_lines(input.events, none, edit printer, edit stop, convert)
+  claim if succeeds and result == 0 { every_event_was_printed() }
+
+  var events = EventLoop.open(input.events?.path())
+  events.run(convert, _ => {})
+  events.sum_up()
 }
 
 fn start_feed(file: cli.File, target: Str, options: FeedOptions) -> Feed {
@@ -201,172 +196,28 @@ fn start_feed(file: cli.File, target: Str, options: FeedOptions) -> Feed {
 }
 
 fn feed_events(file: cli.File, target: Str, options: FeedOptions) -> u8 {
+  claim if succeeds and result == 0 { every_event_was_printed() }
+
   var feed = start_feed(file, target, options)
   if options.rejects is some(rejects) { rejects_file.check(rejects, file, options.events) }
-  var printer = Printer(), stop = Stop(is_wanted: true)
-  exit_code = convert_lines(
-    options.events,
-    options.rejects,
-    edit printer,
-    edit stop,
-    line => feed.convert(line),
-  ) catch e {
-    stop.end()
+  var events = EventLoop.open(options.events?.path())
+  exit_code = {
+    rejects_file.write(options.rejects, reject => {
+      events.hold_signals()  // Not before, since opening a named pipe may wait for ever.
+      events.run(line => feed.convert(line), reject)
+    })
+
+    events.sum_up()
+  } catch e {
+    events.release_signals()
     fail e
   }
 
   if options.counts {
-    for line in printer.waiting { feed.uncount(line) }
+    for line in events.printer.waiting { feed.uncount(line) }
     for line in feed.counts() { io.print_error(line) }
   }
 
-  stop.end()
+  events.release_signals()
   exit_code
-}
-
-// One bad event doesn't hold up those after it, but it's reported and fails the run. Returns the
-// exit code.
-fn convert_lines(
-  events: cli.File?,
-  rejects: cli.File?,
-  edit printer: Printer,
-  edit stop: Stop,
-  convert: fn([u8]) -> Event fails BadEvent,
-) -> u8 {
-  claim if succeeds and result == 0 {
-    no_event_was_lost() and last LineReader.has_grown returned false
-  }
-
-  var reader = LineReader.open(events?.path())
-  var refused = 0, was_stopped = false
-  rejects_file.write(rejects, reject => {
-    stop.begin()  // Not before, since opening a named pipe for the rejects may wait for ever.
-    handle_lines(edit reader, edit printer, edit refused, edit stop, convert, reject) catch e {
-      if not stop.explains(e) { fail e }
-      was_stopped = true
-    }
-  }) catch e {
-    if is_closed_output(e) { fail OutputClosed {} } else { fail e }
-  }
-
-  grew = reader.has_grown()
-  if grew {
-    complain("\"{reader.name()}\" grew during the run, and what was added wasn't read")
-  }
-
-  if refused > 0 { complain("refused {refused.with_noun("event", "events")}") }
-  if was_stopped or grew or refused > 0 { events_left_out } else { 0 }
-}
-
-// `refused` counts the lines that it refuses. It fails if the run is stopped.
-fn handle_lines(
-  edit reader: LineReader,
-  edit printer: Printer,
-  edit refused: Int,
-  edit stop: Stop,
-  convert: fn([u8]) -> Event fails BadEvent,
-  reject: fn([u8]) fails io.Error,
-) {
-  require refused == 0, reader.lines_read == 0
-
-  // The input is read to its end, and each line that isn't blank is either printed or refused.
-  claim if succeeds {
-    last read_line returned none
-      and print_event.calls.size + refuse.calls.size == convert_line.calls.size
-  }
-
-  claim if succeeds { printer.batch.is_empty() }
-  claim after read_line returned some(line) { line.is_blank() or convert_line(line) called }
-
-  // What's printed is that line's converted event, and a refusal has that line and its number.
-  claim before print_event(event, _, _, _) {
-    last convert_line returned made and identical(made, event)
-  }
-
-  claim before refuse(refused_line, _, _, _, _) {
-    refused_line.number == read_line.calls.size
-      and not last convert_line returned _
-      and last read_line returned some(line)
-      and line == refused_line
-  }
-
-  // No line is dealt with twice, or after a later one has been read.
-  claim before convert_line(given, _) {
-    last read_line returned some(line) and line == given and not line.is_blank()
-  }
-
-  claim before convert_line(_, _) {
-    (after convert_line returned _ { read_line called })
-      and after convert_line failed _ { read_line called }
-  }
-
-  claim before read_line(_) {
-    print_event.calls.size + refuse.calls.size == convert_line.calls.size
-  }
-
-  claim if succeeds {
-    refused == refuse.calls.size and (refused > 0 or no_event_was_lost())
-  }
-
-  while read_line(edit reader, edit printer, edit stop) is some(line) {
-    invariant reader.lines_read == read_line.calls.size and refused == refuse.calls.size
-    invariant refused > 0 or convert_line never failed
-
-    if line.is_blank() { continue }
-    converted = convert_line(line, convert) catch bad {
-      refuse(line, bad, edit printer, edit stop, reject)
-      refused += 1
-      continue
-    }
-
-    print_event(converted, line, edit printer, edit stop)
-  }
-}
-
-fn read_line(edit reader: LineReader, edit printer: Printer, edit stop: Stop) -> Line? {
-  claim if succeeds and result is none { printer.batch.is_empty() }
-  claim if succeeds {
-    io.Reader.read_until.calls.size == 1 and match result {
-      some(line) => last io.Reader.read_until returned some(bytes) and bytes == line.bytes
-      none => last io.Reader.read_until returned none
-    }
-  }
-
-  if reader.has_line_ready() and not stop.is_overdue() { return reader.read() }
-  printer.flush(edit stop)
-  await_line(edit reader, edit stop)
-}
-
-// Reads more input, unless the run has been stopped.
-fn await_line(edit reader: LineReader, edit stop: Stop) -> Line? {
-  if stop.has_come() { fail interruption(reader) }
-  line = stop.interrupt(0s, () => reader.read())
-
-  // The signal may have ended the input's writer too, partway through a line.
-  if line?.has_break != true and stop.has_come() { fail interruption(reader) }
-  line
-}
-
-fn interruption(reader: LineReader) -> io.Error {
-  io.Error { path: reader.name(), reason: :canceled }
-}
-
-fn convert_line(line: Line, convert: fn([u8]) -> Event fails BadEvent) -> Event {
-  convert(line.contents())
-}
-
-fn print_event(event: Event, line: Line, edit printer: Printer, edit stop: Stop) {
-  printer.print(event_json.encode(event), line.contents(), edit stop)
-}
-
-fn refuse(
-  line: Line,
-  bad: BadEvent,
-  edit printer: Printer,
-  edit stop: Stop,
-  reject: fn([u8]) fails io.Error,
-) {
-  printer.flush_before(line.contents(), edit stop)
-  complain("line {line.number}: {bad.message}")
-  reject(concat([line.bytes, "\n"]))
 }

@@ -2,7 +2,6 @@
 // and it's then known which events were printed.
 import io
 import system { Stdout }
-import ./stop { Stop, time_to_finish }
 
 const output_name = "standard output"
 
@@ -21,39 +20,29 @@ pub type Printer {
 
 pub fn Printer.new() -> Printer { Printer {} }
 
-// `event` is what the line `source` has become.
-pub fn Printer.print(edit self, event: Str, source: [u8], edit stop: Stop) {
-  claim if succeeds {
-    @batch == old @batch + event.bytes + ['\n']
-      or (Printer.flush returned _ and @batch == event.bytes + ['\n'])
-  }
+pub fn Printer.expect_outcome(edit self, source: [u8]) { @waiting.push(source) }
 
-  @waiting.push(source)
-  if @batch.size + event.size >= batch_size { @flush(edit stop) }
+pub fn Printer.forget_outcome(edit self) { @waiting.clear() }
+
+pub fn Printer.has_room_for(self, event: Str) -> Bool { @batch.size + event.size < batch_size }
+
+pub fn Printer.add(edit self, event: Str) {
+  claim @batch == old @batch + event.bytes + ['\n']
+
   @batch.extend(event)
   @batch.push('\n')
   @events += 1
 }
 
-// Prints the events that came before a line which is about to be refused.
-pub fn Printer.flush_before(edit self, source: [u8], edit stop: Stop) {
-  @waiting.push(source)
-  @flush(edit stop)
-  @waiting.clear()
-}
-
 // If this fails, the rest of the batch is dropped, and its lines stay in `waiting`.
-pub fn Printer.flush(edit self, edit stop: Stop) {
+pub fn Printer.flush(edit self) {
   claim if succeeds { @batch.is_empty() }
   claim if succeeds and not (old @batch).is_empty() {
     last Stdout.write_unbuffered(sent, _) returned :done and sent == old @batch
   }
 
   if @batch.is_empty() { return }
-  outcome = stop.interrupt(time_to_finish, () => {
-    Stdout.write_unbuffered(@batch, time_to_finish_event.ms())
-  })
-
+  outcome = Stdout.write_unbuffered(@batch, time_to_finish_event.ms())
   printed = match outcome {
     :done => @events
     :torn(size) => @batch[..size].count(byte => byte == '\n')

@@ -10,35 +10,30 @@ import unix { SignalKind }
 // How long a stopped run may go on with the lines that it has already read, or wait for its reader.
 pub const time_to_finish = 2s
 
-// Until `begin` is called, a signal ends the run at once, as it ends any program.
-pub type Stop {
-  is_wanted: Bool,
-  queue: Int? = none,
-  signal: SignalKind? = none,
+pub unique type Stop {
+  queue: Int,
+  signal: SignalKind?,
   last_look: MonotonicTime,  // When the queue was last looked at. That stops once there's a signal.
 }
 
-pub fn Stop.new(is_wanted: Bool) -> Stop { Stop { is_wanted, last_look: Clock.monotonic() } }
-
-pub fn Stop.begin(edit self) {
-  if not @is_wanted { return }
-
+// Returns none if the signals can't be caught.
+pub fn Stop.watch() -> Stop? {
   // A queue would also take a signal that the program was started to ignore. This leaves those out.
-  :held(level, heeded) = Signals.catch([:int, :term, :hup], false, forever.ms()) else return
-  @signal = Signals.release(level, false)
-  @queue = Signals.open_queue(heeded)
+  :held(level, heeded) = Signals.catch([:int, :term, :hup], false, forever.ms()) else return none
+  signal = Signals.release(level, false)
+  Stop { queue: try Signals.open_queue(heeded), signal, last_look: Clock.monotonic() }
 }
 
 // If a signal has come, the program ends by it once main returns.
-pub fn Stop.end(edit self) {
+pub fn Stop.end(take self) {
   _ = @has_come()
-  if @queue.take() is some(queue) { _ = Signals.release(queue, false) }
+  _ = Signals.release(@queue, false)
   if @signal is some(signal) { Signals.exit_with_signal(signal) }
 }
 
 pub fn Stop.has_come(edit self, wait: Duration = 0s) -> Bool {
-  if @signal is none and @queue is some(queue) {
-    if Signals.received(queue, wait.ms()) is :ok(signal) { @signal = signal }
+  if @signal is none {
+    if Signals.received(@queue, wait.ms()) is :ok(signal) { @signal = signal }
     @last_look = Clock.monotonic()
   }
 
@@ -48,7 +43,6 @@ pub fn Stop.has_come(edit self, wait: Duration = 0s) -> Bool {
 // Says whether the time to finish has run out. It seldom looks at the queue, so it's cheap enough
 // to ask before every line.
 pub fn Stop.is_overdue(edit self) -> Bool {
-  if @queue is none { return false }
   elapsed = Clock.monotonic() - @last_look
   if @signal is not none { return elapsed >= time_to_finish }
   if elapsed >= 10ms { _ = @has_come() }
@@ -57,7 +51,6 @@ pub fn Stop.is_overdue(edit self) -> Bool {
 
 // Runs `work`. Once a signal has come, its waits are canceled after `delay`.
 pub fn Stop.interrupt<R, E>(edit self, delay: Duration, work: fn() -> R fails E) -> R {
-  if @queue is none { return work() }
   tasks.cancel_when_with(edit self, work, lent => {
     if lent.has_come(wait: forever) and delay > 0s { _ = tasks.sleep(delay) }
   })
