@@ -1,10 +1,11 @@
 // Takes each line of the input through a converter, and prints its event or refuses it. One bad
 // event doesn't hold up those after it, but it's reported and fails the run.
 import io
-import ./event { BadEvent, Event }
+import ./event { Event }
 import ./event_json
 import ./failure { complain }
 import ./line_reader { Line, LineReader }
+import ./outcome { Counts, Outcome }
 import ./printer { Printer }
 import ./stop { Stop, time_to_finish }
 
@@ -12,8 +13,8 @@ const events_left_out: u8 = 1
 
 pub type EventLoop {
   reader: LineReader,
-  pub readonly printer: Printer,
-  refused: Int = 0,
+  printer: Printer,
+  pub readonly counts: Counts,
   stop: Stop? = none,  // Without one, a signal ends the run at once, as it ends any program.
   was_stopped: Bool = false,
 }
@@ -23,7 +24,7 @@ type Stopped {}
 
 pub spec fn no_event_was_lost() -> Bool {
   io.Reader.read_until never failed
-    and convert_line never failed
+    and convert_line never returned :refused(_, _)
     and EventLoop.print never failed
     and Printer.flush never failed
     and not LineReader.has_grown returned true
@@ -31,7 +32,7 @@ pub spec fn no_event_was_lost() -> Bool {
 
 // With no path, it reads standard input.
 pub fn EventLoop.open(events: Path?) -> EventLoop {
-  EventLoop { reader: LineReader.open(events), printer: Printer() }
+  EventLoop { reader: LineReader.open(events), printer: Printer(), counts: Counts() }
 }
 
 // From now on, INT, TERM and HUP only stop the loop, so that the caller can finish its accounts.
@@ -43,11 +44,7 @@ pub fn EventLoop.release_signals(edit self) {
 }
 
 // Goes on until the input ends or a signal stops it. `reject` is given each refused line.
-pub fn EventLoop.run(
-  edit self,
-  convert: fn([u8]) -> Event fails BadEvent,
-  reject: fn([u8]) fails io.Error,
-) {
+pub fn EventLoop.run(edit self, convert: fn([u8]) -> Outcome, reject: fn([u8]) fails io.Error) {
   @handle_lines(convert, reject) catch e {
     if e is io.Error(error) and not (edit @stop is some(stop) and stop.explains(error)) {
       fail error
@@ -64,13 +61,14 @@ pub fn EventLoop.sum_up(self) -> u8 {
     complain("\"{@reader.name()}\" grew during the run, and what was added wasn't read")
   }
 
-  if @refused > 0 { complain("refused {@refused.with_noun("event", "events")}") }
-  if @was_stopped or grew or @refused > 0 { events_left_out } else { 0 }
+  refused = @counts.total_refused()
+  if refused > 0 { complain("refused {refused.with_noun("event", "events")}") }
+  if @was_stopped or grew or refused > 0 { events_left_out } else { 0 }
 }
 
 fn EventLoop.handle_lines(
   edit self,
-  convert: fn([u8]) -> Event fails BadEvent,
+  convert: fn([u8]) -> Outcome,
   reject: fn([u8]) fails io.Error,
 ) {
   // The input is read to its end, and each line that isn't blank is either printed or refused.
@@ -85,12 +83,12 @@ fn EventLoop.handle_lines(
 
   // What's printed is that line's converted event, and a refusal has that line and its number.
   claim before EventLoop.print(_, event, _) {
-    last convert_line returned made and identical(made, event)
+    last convert_line returned :converted(made, _) and identical(made, event)
   }
 
   claim before EventLoop.refuse(_, refused_line, _, _) {
     refused_line.number == old @reader.lines_read + EventLoop.read_line.calls.size
-      and not last convert_line returned _
+      and last convert_line returned :refused(_, _)
       and last EventLoop.read_line returned some(line)
       and line == refused_line
   }
@@ -101,29 +99,30 @@ fn EventLoop.handle_lines(
   }
 
   claim before convert_line(_, _) {
-    (after convert_line returned _ { EventLoop.read_line called })
-      and after convert_line failed _ { EventLoop.read_line called }
+    after convert_line returned _ { EventLoop.read_line called }
   }
 
   claim before EventLoop.read_line(_) { each_outcome_was_sent() }
 
   claim if succeeds {
-    @refused == old @refused + EventLoop.refuse.calls.size
-      and (@refused > old @refused or no_event_was_lost())
+    @counts.total_refused() == old @counts.total_refused() + EventLoop.refuse.calls.size
+      and (@counts.total_refused() > old @counts.total_refused() or no_event_was_lost())
   }
 
   while @read_line() is some(line) {
     invariant @reader.lines_read == old @reader.lines_read + EventLoop.read_line.calls.size
-    invariant @refused == old @refused + EventLoop.refuse.calls.size
-    invariant @refused > old @refused or convert_line never failed
+    invariant @counts.total_refused() == old @counts.total_refused() + EventLoop.refuse.calls.size
+    invariant @counts.total_refused() > old @counts.total_refused()
+      or convert_line never returned :refused(_, _)
 
     if line.is_blank() { continue }
-    converted = convert_line(line, convert) catch bad {
-      @refuse(line, bad.message, reject)
-      continue
+    match take convert_line(line, convert) {
+      :converted(event, version) => @print(event, version)
+      :refused(reason, version) => {
+        @refuse(line, reason, reject)
+        @counts.add_refused(version)
+      }
     }
-
-    @print(converted, line)
   }
 }
 
@@ -160,28 +159,22 @@ fn EventLoop.await_line(edit self) -> Line? {
 }
 
 // A claim can't name a closure, so those above name this.
-fn convert_line(line: Line, convert: fn([u8]) -> Event fails BadEvent) -> Event {
-  convert(line.contents())
-}
+fn convert_line(line: Line, convert: fn([u8]) -> Outcome) -> Outcome { convert(line.contents()) }
 
-fn EventLoop.print(edit self, event: Event, line: Line) {
+fn EventLoop.print(edit self, event: Event, take version: Text?) {
   text = event_json.encode(event)
-  @printer.expect_outcome(line.contents())
   if not @printer.has_room_for(text) { @flush() }
-  @printer.add(text)
+  @printer.add(text, version)
 }
 
 fn EventLoop.refuse(edit self, line: Line, reason: Str, reject: fn([u8]) fails io.Error) {
-  @printer.expect_outcome(line.contents())
   @flush()  // The events before it go first, so that a stopped run leaves no gap.
-  @printer.forget_outcome()
   complain("line {line.number}: {reason}")
   reject(concat([line.bytes, "\n"]))
-  @refused += 1
 }
 
 fn EventLoop.flush(edit self) {
   if @printer.batch.is_empty() { return }
-  edit stop = @stop else return @printer.flush()
-  stop.interrupt(time_to_finish, () => @printer.flush())
+  edit stop = @stop else return @printer.flush(edit @counts)
+  stop.interrupt(time_to_finish, () => @printer.flush(edit @counts))
 }

@@ -1,6 +1,7 @@
+import ./outcome { Counts }
 import ./parser
 
-fn feed_of(
+pub fn feed_of(
   text: Str,
   target: Str,
   stamp: Str,
@@ -12,7 +13,22 @@ fn feed_of(
 }
 
 fn fed(edit feed: Feed, line: Str) -> Text {
-  event_json.encode(feed.convert(line)) catch bad { bad.message }
+  match feed.convert(line) {
+    :converted(event, _) => event_json.encode(event)
+    :refused(reason, _) => reason
+  }
+}
+
+pub fn counts_of(edit feed: Feed, lines: [Str]) -> List<Text> {
+  var counts = Counts()
+  for line in lines {
+    match feed.convert(line) {
+      :converted(_, version) => counts.add_converted(version)
+      :refused(_, version) => counts.add_refused(version)
+    }
+  }
+
+  counts.by_version(feed.history)
 }
 
 test "a history of one version checks each event, and prints it in the usual form" {
@@ -47,27 +63,12 @@ test "only the versions that are met get compiled" {
 
 test "a line only counts under the unstamped version if it's an event with no stamp" {
   var feed = feed_of("version 1  field a text  version 2", "2", "v", unstamped: "1")
-  expect feed.counts().is_empty()
+  expect counts_of(edit feed, []).is_empty()
 
   unstamped = [`{"a":"x"}`, `{}`]
   untold = [`{"v":null}`, `{"v":3}`, `[]`, `{"v":1`, `{"v":1,"v":2}`, `{"v":1,"a":"\ud800"}`]
-  for line in untold { _ = fed(edit feed, line) }
-  for line in unstamped { _ = fed(edit feed, line) }
-  expect feed.counts() == ["version 1: 1 converted, 1 refused", "no version: 6 refused"]
-}
-
-test "lines that are taken out of the counts leave no trace in them" (
-  kept: List<u8>,
-  dropped: List<u8>,
-) {
-  lines = [`{"a":"x"}`, `{}`, `{"v":2}`, `{"v":2,"a":"x"}`, `{"v":3}`, `{"v":4}`, "["]
-  var feed = feed_of("version 1  field a text  version 2  version 3  delete a", "2", "v", "1")
-  for pick in kept { _ = fed(edit feed, lines[Int(pick) % lines.size]) }
-  counts = feed.counts()
-
-  for pick in dropped { _ = fed(edit feed, lines[Int(pick) % lines.size]) }
-  for pick in dropped { feed.uncount(lines[Int(pick) % lines.size]) }
-  expect feed.counts() == counts
+  expect counts_of(edit feed, untold[..] + unstamped[..])
+    == ["version 1: 1 converted, 1 refused", "no version: 6 refused"]
 }
 
 test "extras may share the stamp's groups, but can't take their place" {
@@ -87,7 +88,8 @@ test "extras may share the stamp's groups, but can't take their place" {
 test "an extra in the stamp's group can't pass for a later field there" {
   var feed =
     feed_of("version 1  field a text  version 2  add g.b any", "2", "g.v", keeps_extras: true)
-  expect fed(edit feed, `{"a":"x","g":{"v":1,"c":2}}`) == `{"a":"x","g":{"c":2,"v":"2"}}`
-  expect fed(edit feed, `{"a":"x","g":{"v":1,"b":2}}`).ends_with("the target's field g.b")
-  expect feed.counts() == ["version 1: 1 converted, 1 refused"]
+  (free, taken) = (`{"a":"x","g":{"v":1,"c":2}}`, `{"a":"x","g":{"v":1,"b":2}}`)
+  expect fed(edit feed, free) == `{"a":"x","g":{"c":2,"v":"2"}}`
+  expect fed(edit feed, taken).ends_with("the target's field g.b")
+  expect counts_of(edit feed, [free, taken]) == ["version 1: 1 converted, 1 refused"]
 }

@@ -14,6 +14,7 @@ import ./failure { Failure, complain }
 import ./feed { Feed }
 import ./history { History }
 import ./line_reader { LineReader }
+import ./outcome { Outcome }
 import ./pair_files
 import ./parser
 import ./printer { Printer, is_closed_output }
@@ -180,7 +181,7 @@ fn convert_input(input: Input, convert: fn([u8]) -> Event fails BadEvent) -> u8 
   claim if succeeds and result == 0 { every_event_was_printed() }
 
   var events = EventLoop.open(input.events?.path())
-  events.run(convert, _ => {})
+  events.run(line => Outcome.of(none, () => convert(line)), reject: _ => {})
   events.sum_up()
 }
 
@@ -214,8 +215,7 @@ fn feed_events(file: cli.File, target: Str, options: FeedOptions) -> u8 {
   }
 
   if options.counts {
-    for line in events.printer.waiting { feed.uncount(line) }
-    for line in feed.counts() { io.print_error(line) }
+    for line in events.counts.by_version(feed.history) { io.print_error(line) }
   }
 
   events.release_signals()
