@@ -6,12 +6,7 @@ import ./value { Value }
 
 // The names of a version's fields. Only they can tell whether an object is a group of fields or
 // the value of a single one.
-pub type Layout {
-  pub readonly fields: Set<Text>,
-  pub readonly groups: Set<Text>,
-  has_extras: Bool = false,
-  shared_groups: Set<Text> = Set(),
-}
+pub type Layout { pub readonly fields: Set<Text>, pub readonly groups: Set<Text> }
   claim every group: Text {
     @groups.has(group) == any field in @fields { names.is_inside(field, group) }
   }
@@ -37,17 +32,15 @@ pub fn Layout.new(fields: [Text]) -> Layout {
   Layout { fields: Set.of(fields), groups }
 }
 
-// Any other key is read as if it were an `any` field. But an object in the place of one of the
-// target's groups is read key by key, so that it can join that group.
-pub fn Layout.with_extras(fields: [Text], target: Layout) -> Layout {
-  Layout { ..Layout(fields), has_extras: true, shared_groups: target.groups }
-}
+// What becomes of a key that's neither a field nor a group of the event's version. One that's kept
+// is read as if it were an `any` field, and is carried into the version whose layout is `target`.
+pub type Extras = refused | kept(target: Layout)
 
 // The parser can't read objects that are nested deeper than this. It passes them on as they are.
 pub const max_depth = 10_000
 const any_depth = json.Options { max_depth, keep_deeper_raw: true }
 
-pub fn decode(line: [u8], layout: Layout) -> Event { read(parse(line), layout) }
+pub fn decode(line: [u8], layout: Layout) -> Event { read(parse(line), layout, :refused) }
 
 // The first half of decoding, which doesn't depend on the event's version.
 pub fn parse(line: [u8]) -> json.Doc {
@@ -64,13 +57,13 @@ pub fn parse(line: [u8]) -> json.Doc {
   document
 }
 
-pub fn read(document: json.Doc, layout: Layout) -> Event {
+pub fn read(document: json.Doc, layout: Layout, extras: Extras) -> Event {
   var event = Event.new()
-  decode_group(document.root(), "", layout, edit event)
+  decode_group(document.root(), "", layout, extras, edit event)
   event
 }
 
-fn decode_group(node: json.Node, group: Str, layout: Layout, edit event: Event) {
+fn decode_group(node: json.Node, group: Str, layout: Layout, extras: Extras, edit event: Event) {
   :object(members) = node.value() else fail BadEvent { message: "{group} has to be an object" }
 
   for member in members {
@@ -79,9 +72,9 @@ fn decode_group(node: json.Node, group: Str, layout: Layout, edit event: Event) 
       fail BadEvent { message: "the key {json.quote(member.name)} has a dot in it" }
     } else if layout.fields.has(name) {
       event.set(name, decode_value(member.value))
-    } else if layout.groups.has(name) or layout.is_shared_group(name, member.value) {
-      decode_group(member.value, name, layout, edit event)
-    } else if layout.has_extras {
+    } else if layout.groups.has(name) or extras.joins_group(name, member.value) {
+      decode_group(member.value, name, layout, extras, edit event)
+    } else if extras is :kept(_) {
       event.set(name, decode_value(member.value))
     } else {
       fail BadEvent { message: "this version has no field {json.quote(name)}" }
@@ -89,9 +82,13 @@ fn decode_group(node: json.Node, group: Str, layout: Layout, edit event: Event) 
   }
 }
 
-// An empty object stays an extra, since it would vanish as a group.
-fn Layout.is_shared_group(self, name: Str, node: json.Node) -> Bool {
-  @shared_groups.has(name) and node.value() is :object(members) and members.count() > 0
+// An object in the place of one of the target's groups is read key by key, so that it can join that
+// group. An empty one stays an extra, since it would vanish as a group.
+fn Extras.joins_group(self, name: Str, node: json.Node) -> Bool {
+  self is :kept(target)
+    and target.groups.has(name)
+    and node.value() is :object(members)
+    and members.count() > 0
 }
 
 fn decode_value(node: json.Node) -> Value {

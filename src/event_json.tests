@@ -25,7 +25,7 @@ test "a value may be nested deeper than the parser reads" {
 
 test "an extra may be nested as deeply" {
   line = `{"x":` + "[".repeat(20_000) + "]".repeat(20_000) + "}"
-  expect encode(decode(line, Layout.with_extras(fields, Layout([])))) == line
+  expect encode(read(parse(line), Layout(fields), :kept(Layout([])))) == line
 }
 
 test "a line that can't be read without loss is refused" {

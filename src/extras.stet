@@ -2,18 +2,21 @@
 // it.
 import json
 import ./event { BadEvent, Event }
-import ./event_json { Layout }
+import ./event_json { Extras, Layout }
 import ./names
 import ./value { Value }
 
-// Reads one version's events for a converter. With no target, it refuses those that have extras.
-pub type Carrier { source: Layout, target: Layout? }
+// Reads one version's events for a converter, and refuses their extras or carries them around it.
+pub type Carrier { source: Layout, extras: Extras }
 
-// `destination` has the fields of the version that extras are carried into.
-pub fn Carrier.new(fields: [Text], destination: List<Text>?) -> Carrier {
-  target_fields = destination else return Carrier { source: Layout(fields), target: none }
-  target = Layout(target_fields)
-  Carrier { source: Layout.with_extras(fields, target), target }
+// The target's fields are only asked for if extras are kept, since they can be slow to work out.
+pub fn Carrier.new(
+  source_fields: [Text],
+  target_fields: fn() -> List<Text>,
+  keeps_extras: Bool,
+) -> Carrier {
+  extras: Extras = if keeps_extras { :kept(Layout(target_fields())) } else { :refused }
+  Carrier { source: Layout(source_fields), extras }
 }
 
 // `convert` is only given the event's fields.
@@ -22,8 +25,8 @@ pub fn Carrier.convert(
   document: json.Doc,
   convert: fn(take Event) -> Event fails BadEvent,
 ) -> Event {
-  event = event_json.read(document, @source)
-  target = @target else return convert(event)
+  event = event_json.read(document, @source, @extras)
+  :kept(target) = @extras else return convert(event)
   (fields, extras) = separate(event, @source)
   var printed = combine(convert(fields), extras, target)
   pack_lost_groups(edit printed, extras, target)

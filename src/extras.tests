@@ -1,6 +1,6 @@
 // Converts by dropping every field, so only the extras are left. Returns them, or the refusal.
-fn carried(fields: [Text], destination: [Text], line: Str) -> Text {
-  carrier = Carrier(fields, destination)
+fn carried(source: [Text], target: [Text], line: Str) -> Text {
+  carrier = Carrier(source, () => target, keeps_extras: true)
   event_json.encode(carrier.convert(event_json.parse(line), _ => Event.new())) catch bad {
     bad.message
   }

@@ -91,13 +91,13 @@ fn Feed.prepare(edit self, version: Str) {
 }
 
 fn Lane.new(take route: Route, stamp: Stamp, keeps_extras: Bool) -> Lane {
-  fields = route.fields()
+  source_fields = route.source_fields()
 
   // Every printed event has the stamp, so an extra may share its groups but can't take its place.
-  destination = if keeps_extras { route.destination() + [stamp.name] } else { none }
+  target_fields = route.target_fields() + [stamp.name]
   Lane {
     route,
-    with_stamp: Carrier(fields + [stamp.name], destination),
-    without_stamp: Carrier(fields, destination),
+    with_stamp: Carrier(source_fields + [stamp.name], () => target_fields, keeps_extras),
+    without_stamp: Carrier(source_fields, () => target_fields, keeps_extras),
   }
 }

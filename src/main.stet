@@ -157,7 +157,7 @@ fn convert_events(file: ConverterFile, input: Input) -> u8 {
       else fail Failure { message: "this upgrade loses information, so it has no reverse" })
   }
 
-  carrier = Carrier(route.fields(), if input.keep_extras { route.destination() } else { none })
+  carrier = Carrier(route.source_fields(), () => route.target_fields(), input.keep_extras)
   convert_input(input, line => {
     carrier.convert(event_json.parse(line), event => route.convert(event))
   })
@@ -165,8 +165,7 @@ fn convert_events(file: ConverterFile, input: Input) -> u8 {
 
 fn replay_events(span: History, input: Input) -> u8 {
   changes = span.changes()
-  carrier =
-    Carrier(span.schema.fields.keys(), if input.keep_extras { span.newest_fields() } else { none })
+  carrier = Carrier(span.schema.fields.keys(), () => span.newest_fields(), input.keep_extras)
 
   convert_input(input, line => {
     carrier.convert(event_json.parse(line), event => {

@@ -43,7 +43,7 @@ pub fn Route.of(history: History, from: Size, to: Size) -> Route? {
 }
 
 // Returns the fields of the version that the route starts from.
-pub fn Route.fields(self) -> List<Text> {
+pub fn Route.source_fields(self) -> List<Text> {
   match self {
     :forward(converter) => converter.source.fields.keys()
     :backward(reverse) => reverse.forward.formulas.keys()
@@ -51,7 +51,7 @@ pub fn Route.fields(self) -> List<Text> {
 }
 
 // Returns the fields of the version that the route ends at.
-pub fn Route.destination(self) -> List<Text> {
+pub fn Route.target_fields(self) -> List<Text> {
   // No field is left out, so an extra that clashes with none of these can't overwrite one.
   claim every event: Event {
     every converted: Event {

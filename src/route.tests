@@ -10,7 +10,9 @@ const sample = """
 
 fn routed(from: Size, to: Size, line: Str) -> Text {
   route = Route.of(parser.parse(sample), from, to) else return "no route"
-  event_json.encode(route.convert(event_json.decode(line, Layout(route.fields())))) catch bad {
+  event_json.encode(
+    route.convert(event_json.decode(line, Layout(route.source_fields())))
+  ) catch bad {
     bad.message
   }
 }
