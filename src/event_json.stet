@@ -40,9 +40,7 @@ pub type Extras = refused | kept(target: Layout)
 pub const max_depth = 10_000
 const any_depth = json.Options { max_depth, keep_deeper_raw: true }
 
-pub fn decode(line: [u8], layout: Layout) -> Event { read(parse(line), layout, :refused) }
-
-// The first half of decoding, which doesn't depend on the event's version.
+// Fails unless the line is a JSON object. This needs no version, so a feed can look for the stamp.
 pub fn parse(line: [u8]) -> json.Doc {
   // These would all be read as U+FFFD, which would merge different texts.
   if json.has_lone_surrogate(line) {
@@ -57,13 +55,14 @@ pub fn parse(line: [u8]) -> json.Doc {
   document
 }
 
+// Reads a parsed line as an event of the version that has this layout.
 pub fn read(document: json.Doc, layout: Layout, extras: Extras) -> Event {
   var event = Event.new()
-  decode_group(document.root(), "", layout, extras, edit event)
+  read_group(document.root(), "", layout, extras, edit event)
   event
 }
 
-fn decode_group(node: json.Node, group: Str, layout: Layout, extras: Extras, edit event: Event) {
+fn read_group(node: json.Node, group: Str, layout: Layout, extras: Extras, edit event: Event) {
   :object(members) = node.value() else fail BadEvent { message: "{group} has to be an object" }
 
   for member in members {
@@ -71,11 +70,11 @@ fn decode_group(node: json.Node, group: Str, layout: Layout, extras: Extras, edi
     if member.name.has('.') {
       fail BadEvent { message: "the key {json.quote(member.name)} has a dot in it" }
     } else if layout.fields.has(name) {
-      event.set(name, decode_value(member.value))
+      event.set(name, read_value(member.value))
     } else if layout.groups.has(name) or extras.joins_group(name, member.value) {
-      decode_group(member.value, name, layout, extras, edit event)
+      read_group(member.value, name, layout, extras, edit event)
     } else if extras is :kept(_) {
-      event.set(name, decode_value(member.value))
+      event.set(name, read_value(member.value))
     } else {
       fail BadEvent { message: "this version has no field {json.quote(name)}" }
     }
@@ -91,7 +90,7 @@ fn Extras.joins_group(self, name: Str, node: json.Node) -> Bool {
     and members.count() > 0
 }
 
-fn decode_value(node: json.Node) -> Value {
+fn read_value(node: json.Node) -> Value {
   if node.as_text() is some(text) { :text(text) } else { :other(node.json()) }
 }
 

@@ -1,7 +1,11 @@
+pub fn event_of(line: Str, field_names: [Text]) -> Event {
+  read(parse(line), Layout(field_names), :refused)
+}
+
 const fields: List<Text> = ["a", "g.x", "g.h.y", "g-1", "g1"]
 
 fn rewritten(line: Str) -> Text {
-  encode(decode(line, Layout(fields))) catch bad { bad.message }
+  encode(event_of(line, fields)) catch bad { bad.message }
 }
 
 test "groups are written nested, and in order" {
@@ -35,16 +39,16 @@ test "a line that can't be read without loss is refused" {
   expect rewritten(`{"g":null}`) == "g has to be an object"
   expect rewritten(`[]`) == "an event has to be an object"
   expect rewritten(`{"a":"\ud800"}`) == "a text has half of a surrogate pair"
-  expect decode(`{"a":1,"a":2}`, Layout(fields)) fails BadEvent { .. }
-  expect decode(`{"a":1`, Layout(fields)) fails BadEvent { .. }
+  expect event_of(`{"a":1,"a":2}`, fields) fails BadEvent { .. }
+  expect event_of(`{"a":1`, fields) fails BadEvent { .. }
 }
 
 test "an event reads back as it was written" (values: List<(u8, json.Sample)>) {
   var event = Event.new()
   for (index, sample) in values {
     tree = sample.tree()
-    event.set(fields[Int(index) % fields.size], decode_value(tree.root()))
+    event.set(fields[Int(index) % fields.size], read_value(tree.root()))
   }
 
-  expect decode(encode(event), Layout(fields)) == event
+  expect event_of(encode(event), fields) == event
 }

@@ -1,5 +1,5 @@
 import ./change { replay }
-import ./event_json { Layout }
+import ./event_json { event_of }
 import ./parser
 
 // Upgrades an event that has the group g, and two fields whose names only start as g's does.
@@ -11,7 +11,7 @@ fn upgraded(statement: Str) -> Text {
   }
 
   line = `{"g":{"a":"1","h":{"a":"2"}},"gh":"3","g-1":"4"}`
-  event = event_json.decode(line, Layout(history.schema.fields.keys()))
+  event = event_of(line, history.schema.fields.keys())
   event_json.encode(replay(history.changes(), event))
 }
 

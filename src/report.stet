@@ -14,12 +14,10 @@ pub fn write(span: History, converter: Converter) -> Text {
   }
 
   var out = "Version {span.oldest()} to version {span.newest()}\n\nOriginal fields\n"
-  destinations = destinations_by_origin(converter)
+  derived = derived_by_origin(converter)
   deletions = deletions_by_origin(span)
   for name in converter.source.fields.keys().sorted() {
-    out.add(
-      describe_field(converter, name, destinations.get(name) else [], deletions.get(name) else [])
-    )
+    out.add(describe_field(converter, name, derived.get(name) else [], deletions.get(name) else []))
   }
 
   out.add("\nDirect converter\n")
@@ -39,7 +37,7 @@ pub fn write(span: History, converter: Converter) -> Text {
 fn describe_field(
   converter: Converter,
   name: Text,
-  destinations: [Text],
+  derived: [Text],
   deletions: [Deletion],
 ) -> Text {
   require converter.source.fields.has(name)
@@ -51,7 +49,7 @@ fn describe_field(
   }
 
   var details = List<Text>()
-  if not destinations.is_empty() { details.push("goes to {destinations.sorted().join(", ")}") }
+  if not derived.is_empty() { details.push("goes to {derived.sorted().join(", ")}") }
   for loss in (copy recovery).losses() {
     if not is_total(loss) { details.push(describe_loss(name, loss)) }
   }
@@ -97,13 +95,14 @@ fn describe_formula(name: Str, converter: Converter) -> Text {
   "{name} = {formula.spelling()}{remark}"
 }
 
-fn destinations_by_origin(converter: Converter) -> Map<Text, List<Text>> {
-  var destinations = Map<Text, List<Text>>()
+// Returns the newer version's fields that are worked out from each original one.
+fn derived_by_origin(converter: Converter) -> Map<Text, List<Text>> {
+  var derived = Map<Text, List<Text>>()
   for name, formula in converter.formulas {
-    if formula is :field(origin, _) { destinations.get_or_insert(origin, []).push(name) }
+    if formula is :field(origin, _) { derived.get_or_insert(origin, []).push(name) }
   }
 
-  destinations
+  derived
 }
 
 // A converter keeps no trace of what it discarded, so this follows the fields again.

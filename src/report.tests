@@ -79,7 +79,7 @@ fn edits_of(field: u8) -> List<Edit> {
   [:delete(field), :default(field, :slashed), :split_at_slash(field), :split_at_dashes(field)]
 }
 
-fn check_destinations(history: History) {
+fn check_derived_fields(history: History) {
   domain = history.schema.fields["a"]
   changes = history.changes()
   values = domain.listed.keys() + samples.values().filter(value => domain.open.has(value))
@@ -90,13 +90,13 @@ fn check_destinations(history: History) {
   })
 
   converter = compile(history.schema, changes)
-  destinations = destinations_by_origin(converter).get("a") else []
+  derived = derived_by_origin(converter).get("a") else []
   for name, _ in converter.formulas {
     arrivals = Set.of(upgraded.map(event => event.get(name)))
     if arrivals.size > 1 {
-      expect destinations.has(name)
+      expect derived.has(name)
     } else if arrivals.has(:missing) or not domain.is_finite() {  // Codes may all merge into one.
-      expect not destinations.has(name)
+      expect not derived.has(name)
     }
   }
 }
@@ -107,7 +107,7 @@ test "in short histories, a field goes to just the fields that something of it r
   later = edits_of(0) + edits_of(1) + edits_of(2) + edits_of(3)
   for second in later {
     for third in later {
-      check_destinations(samples.history_of(kind, :text, [first, second, third]))
+      check_derived_fields(samples.history_of(kind, :text, [first, second, third]))
     }
   }
 }

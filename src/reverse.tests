@@ -1,5 +1,5 @@
 import ./converter { compile }
-import ./event_json { Layout }
+import ./event_json { event_of }
 import ./parser
 import ./samples { Edit, Kind }
 
@@ -16,7 +16,7 @@ const lossless = """
 fn reversed_line(line: Str) -> Text {
   history = parser.parse(lossless)
   back = Reverse.of(compile(history.schema, history.changes())) else panic("nothing is lost")
-  event = event_json.decode(line, Layout(back.forward.formulas.keys()))
+  event = event_of(line, back.forward.formulas.keys())
   event_json.encode(back.convert(event)) catch bad { bad.message }
 }
 

@@ -1,4 +1,4 @@
-import ./event_json { Layout }
+import ./event_json { event_of }
 import ./parser
 
 // The last version merges two codes, one of which the first version lacks.
@@ -10,11 +10,7 @@ const sample = """
 
 fn routed(from: Size, to: Size, line: Str) -> Text {
   route = Route.of(parser.parse(sample), from, to) else return "no route"
-  event_json.encode(
-    route.convert(event_json.decode(line, Layout(route.source_fields())))
-  ) catch bad {
-    bad.message
-  }
+  event_json.encode(route.convert(event_of(line, route.source_fields()))) catch bad { bad.message }
 }
 
 test "a route goes forward or back by the order of the history" {
