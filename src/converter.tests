@@ -3,7 +3,7 @@ import ./samples { Edit, Kind }
 
 fn formulas_of(text: Str) -> Map<Text, Formula> {
   history = parser.parse(text)
-  compile(history.schema, history.changes()).formulas
+  history.compile().formulas
 }
 
 test "a chain of renames and moves becomes one copy" {
@@ -25,7 +25,7 @@ test "a converted event matches the replay, and fits the newer version" (
 ) {
   history = samples.history_of(a, b, edits)
   changes = history.changes()
-  converter = compile(history.schema, changes)
+  converter = history.compile()
   var target = copy history.schema
   for change in changes { target.apply(change) }
 

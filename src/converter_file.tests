@@ -1,4 +1,3 @@
-import ./converter { compile }
 import ./event { Event }
 import ./event_json
 import ./history { History }
@@ -11,12 +10,7 @@ fn file_of(a: Kind, b: Kind, edits: [Edit]) -> ConverterFile {
 }
 
 fn compiled(history: History) -> ConverterFile {
-  ConverterFile {
-    older: "1",
-    newer: "2",
-    direction: :forward,
-    converter: compile(history.schema, history.changes()),
-  }
+  ConverterFile { older: "1", newer: "2", direction: :forward, converter: history.compile() }
 }
 
 test "a converter reads back as it was written" (a: Kind, b: Kind, edits: List<Edit>) {

@@ -1,5 +1,6 @@
 // A format's history: the fields of its first version, and the changes that each later one made.
 import ./change { Change }
+import ./converter { Converter }
 import ./schema { Schema }
 
 pub data Version { name: Text, changes: List<Change> = [] }
@@ -14,6 +15,9 @@ pub fn History.oldest(self) -> Str { @versions[0].name }
 pub fn History.newest(self) -> Str { @versions[@versions.size - 1].name }
 
 pub fn History.changes(self) -> List<Change> { @versions.flat_map(version => version.changes) }
+
+// Returns the direct converter from the oldest version to the newest.
+pub fn History.compile(self) -> Converter { converter.compile(@schema, @changes()) }
 
 spec fn History.has(self, name: Str) -> Bool {
   any version in @versions { version.name == name }

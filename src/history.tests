@@ -1,4 +1,3 @@
-import ./converter { compile }
 import ./parser
 import ./reverse { Reverse }
 
@@ -13,7 +12,7 @@ const late_code = """
 
 fn is_lossless(from: Str, to: Str) -> Bool {
   span = parser.parse(late_code).between(from, to)
-  Reverse.of(compile(span.schema, span.changes())) is not none
+  Reverse.of(span.compile()) is not none
 }
 
 test "a merge is a loss only for the pairs that start with both codes and go through it" {

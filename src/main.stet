@@ -4,7 +4,6 @@ import io
 import sockets { Signals }
 import unix { SignalKind }
 import ./change { replay }
-import ./converter { compile }
 import ./converter_file { ConverterFile }
 import ./event { BadEvent, Event }
 import ./event_json
@@ -134,7 +133,7 @@ fn span_of(whole: History, pair: Str) -> History {
 }
 
 fn print_reports(spans: [History]) {
-  reports = spans.map(span => report.write(span, compile(span.schema, span.changes())))
+  reports = spans.map(span => report.write(span, span.compile()))
   io.write_stdout(reports.join("\n"))
 }
 

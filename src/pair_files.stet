@@ -1,6 +1,5 @@
 // The files that `compile` writes for a pair: its converter, its report and any reverse converter.
 import io
-import ./converter { compile }
 import ./converter_file { ConverterFile }
 import ./failure { Failure }
 import ./history { History }
@@ -15,7 +14,7 @@ pub fn save(spans: [History], history_path: Path, folder: Path) -> List<Text> {
 }
 
 fn save_pair(span: History, history_path: Path, folder: Path) -> List<Text> {
-  converter = compile(span.schema, span.changes())
+  converter = span.compile()
   forward = ConverterFile {
     older: span.oldest(),
     newer: span.newest(),

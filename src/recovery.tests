@@ -1,13 +1,10 @@
 import ./change { replay }
-import ./converter { compile }
 import ./event_json
 import ./history { History }
 import ./parser
 import ./samples { Edit, Kind }
 
-fn recovery_of_a(history: History) -> Recovery {
-  recover_field(compile(history.schema, history.changes()), "a")
-}
+fn recovery_of_a(history: History) -> Recovery { recover_field(history.compile(), "a") }
 
 fn survives(kind: Str, changes: Str) -> Bool {
   recovery_of_a(parser.parse("version 1 field a {kind} version 2 {changes}")) is :possible(_)

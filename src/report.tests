@@ -1,12 +1,11 @@
 import ./change { replay }
-import ./converter { compile }
 import ./event { Event }
 import ./parser
 import ./samples { Edit, Kind }
 
 fn report_of(text: Str) -> Text {
   history = parser.parse(text)
-  write(history, compile(history.schema, history.changes()))
+  write(history, history.compile())
 }
 
 test "each fate is reported, with its reason" {
@@ -89,7 +88,7 @@ fn check_derived_fields(history: History) {
     replay(changes, event)
   })
 
-  converter = compile(history.schema, changes)
+  converter = history.compile()
   derived = derived_by_origin(converter).get("a") else []
   for name, _ in converter.formulas {
     arrivals = Set.of(upgraded.map(event => event.get(name)))

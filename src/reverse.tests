@@ -1,4 +1,3 @@
-import ./converter { compile }
 import ./event_json { event_of }
 import ./parser
 import ./samples { Edit, Kind }
@@ -15,7 +14,7 @@ const lossless = """
 
 fn reversed_line(line: Str) -> Text {
   history = parser.parse(lossless)
-  back = Reverse.of(compile(history.schema, history.changes())) else panic("nothing is lost")
+  back = Reverse.of(history.compile()) else panic("nothing is lost")
   event = event_of(line, back.forward.formulas.keys())
   event_json.encode(back.convert(event)) catch bad { bad.message }
 }
@@ -37,7 +36,7 @@ test "an event that the older version can't express is refused" {
 
 test "an upgraded event comes back as it was" (a: Kind, edits: List<Edit>) {
   history = samples.history_of(a, :one_code, edits)
-  forward = compile(history.schema, history.changes())
+  forward = history.compile()
   back = Reverse.of(forward) else return
   for value in samples.values().filter(value => history.schema.fields["a"].has(value)) {
     var event = Event.new()

@@ -38,7 +38,7 @@ pub fn Route.of(history: History, from: Size, to: Size) -> Route? {
   claim if result is some(route) { route.leads(history, from, to) } else { from > to }
 
   span = history.span(min(from, to), max(from, to))
-  converter = compile(span.schema, span.changes())
+  converter = span.compile()
   if from <= to { :forward(converter) } else { :backward(try Reverse.of(converter)) }
 }
 

@@ -1,10 +1,9 @@
-import ./converter
 import ./parser
 
 // Compiles changes to a single field, a, and spells the formulas.
 fn compiled(kind: Str, changes: Str) -> List<Text> {
   history = parser.parse("version 1 field a {kind} version 2 {changes}")
-  formulas = converter.compile(history.schema, history.changes()).formulas
+  formulas = history.compile().formulas
   formulas.map((name, formula) => "{name} = {formula.spelling()}").sorted()
 }
 
