@@ -94,94 +94,6 @@ pub spec fn Schema.follows(self, first: Schema, changes: [Change]) -> Bool {
   }
 }
 
-// An upgraded event always fits the newer version, so a pair that starts there accepts it.
-pub proof fn upgraded_event_fits(
-  older: Schema,
-  changes: [Change],
-  newer: Schema,
-  original: Event,
-  upgraded: Event,
-) {
-  require newer.follows(older, changes), older.fits(original)
-  require every name: Text { upgraded.get(name) == value_after(changes, original, name) }
-  claim newer.fits(upgraded)
-
-  upgraded_values_are_allowed(older, changes, original)
-}
-
-proof fn upgraded_values_are_allowed(older: Schema, changes: [Change], event: Event) {
-  require older.fits(event)
-  claim every newer: Schema {
-    if newer.follows(older, changes) {
-      every name: Text { newer.allows(name, value_after(changes, event, name)) }
-    }
-  }
-
-  if changes.size > 0 {
-    upgraded_values_are_allowed(older, changes[..changes.size - 1], event)
-  }
-}
-
-// The same where both formats were worked out from an even older one, as each pair's is.
-pub proof fn fits_later_format(
-  first: Schema,
-  earlier: [Change],
-  older: Schema,
-  changes: [Change],
-  newer: Schema,
-  original: Event,
-  upgraded: Event,
-) {
-  claim if older.follows(first, earlier)
-      and newer.follows(first, earlier + changes)
-      and older.fits(original)
-      and every name: Text { upgraded.get(name) == value_after(changes, original, name) } {
-    newer.fits(upgraded)
-  }
-
-  if older.follows(first, earlier) and older.fits(original) {
-    later_values_are_allowed(first, earlier, older, changes, original)
-  }
-}
-
-proof fn later_values_are_allowed(
-  first: Schema,
-  earlier: [Change],
-  older: Schema,
-  changes: [Change],
-  event: Event,
-) {
-  require older.follows(first, earlier), older.fits(event)
-  claim every newer: Schema {
-    if newer.follows(first, earlier + changes) {
-      every name: Text { newer.allows(name, value_after(changes, event, name)) }
-    }
-  }
-
-  if changes.size > 0 {
-    later_values_are_allowed(first, earlier, older, changes[..changes.size - 1], event)
-  } else {
-    changes_make_one_format(first, earlier)
-  }
-}
-
-proof fn changes_make_one_format(first: Schema, changes: [Change]) {
-  claim every a: Schema {
-    every b: Schema {
-      if a.follows(first, changes) and b.follows(first, changes) {
-        every name: Text {
-          every value: Value {
-            a.allows(name, value) == b.allows(name, value)
-              and a.is_open_to(name, value) == b.is_open_to(name, value)
-          }
-        }
-      }
-    }
-  }
-
-  if changes.size > 0 { changes_make_one_format(first, changes[..changes.size - 1]) }
-}
-
 // Returns the format that the changes lead to.
 pub fn Schema.after(self, changes: [Change]) -> Schema {
   claim if succeeds { result.follows(self, changes) }
@@ -290,4 +202,65 @@ fn check_mapping(name: Str, domain: Domain, mapping: Mapping) {
 
 fn holds_only_text(domain: Domain) -> Bool {
   domain.open is not :anything and not domain.listed.any(value => value is :other(_))
+}
+
+// An upgraded event always fits the newer version, so a pair that starts there accepts it. Both
+// formats are worked out from the history's first, and `earlier` are the changes up to the older.
+pub proof fn fits_later_format(
+  first: Schema,
+  earlier: [Change],
+  older: Schema,
+  changes: [Change],
+  newer: Schema,
+  original: Event,
+  upgraded: Event,
+) {
+  claim if older.follows(first, earlier)
+      and newer.follows(first, earlier + changes)
+      and older.fits(original)
+      and every name: Text { upgraded.get(name) == value_after(changes, original, name) } {
+    newer.fits(upgraded)
+  }
+
+  if older.follows(first, earlier) and older.fits(original) {
+    later_values_are_allowed(first, earlier, older, changes, original)
+  }
+}
+
+proof fn later_values_are_allowed(
+  first: Schema,
+  earlier: [Change],
+  older: Schema,
+  changes: [Change],
+  event: Event,
+) {
+  require older.follows(first, earlier), older.fits(event)
+  claim every newer: Schema {
+    if newer.follows(first, earlier + changes) {
+      every name: Text { newer.allows(name, value_after(changes, event, name)) }
+    }
+  }
+
+  if changes.size > 0 {
+    later_values_are_allowed(first, earlier, older, changes[..changes.size - 1], event)
+  } else {
+    changes_make_one_format(first, earlier)
+  }
+}
+
+proof fn changes_make_one_format(first: Schema, changes: [Change]) {
+  claim every a: Schema {
+    every b: Schema {
+      if a.follows(first, changes) and b.follows(first, changes) {
+        every name: Text {
+          every value: Value {
+            a.allows(name, value) == b.allows(name, value)
+              and a.is_open_to(name, value) == b.is_open_to(name, value)
+          }
+        }
+      }
+    }
+  }
+
+  if changes.size > 0 { changes_make_one_format(first, changes[..changes.size - 1]) }
 }
