@@ -3,7 +3,7 @@ import json
 import ./event { BadEvent, Event }
 import ./event_json
 import ./extras { Carrier }
-import ./history { BadPair, History }
+import ./history { History }
 import ./outcome { Outcome }
 import ./route { Route }
 import ./stamp { Stamp }

@@ -8,7 +8,8 @@ pub data Version { name: Text, changes: List<Change> = [] }
 // The first of the versions has the format `schema`, and no changes.
 pub data History { schema: Schema, versions: List<Version> } where versions.size > 0
 
-pub data BadPair { message: Text }
+// A version that the history doesn't have, or that's in the wrong place in a pair.
+pub data BadVersion { message: Text }
 
 pub fn History.oldest(self) -> Str { @versions[0].name }
 
@@ -62,9 +63,7 @@ pub fn History.between(self, from: Str, to: Str) -> History {
   claim every start: Int {
     every end: Int {
       if succeeds and @is_at(from, start) and @is_at(to, end) {
-        made = changes_in(@versions[..start + 1])
-        result.schema.follows(@schema, made)
-          and identical(made + result.changes(), changes_in(@versions[..end + 1]))
+        @spans(start, end, result.schema, result.changes())
       }
     }
   }
@@ -72,7 +71,7 @@ pub fn History.between(self, from: Str, to: Str) -> History {
   start = @position(from)
   end = @position(to)
   if start >= end {
-    fail BadPair { message: "version {from} isn't older than version {to}" }
+    fail BadVersion { message: "version {from} isn't older than version {to}" }
   }
 
   @span(start, end)
@@ -98,5 +97,5 @@ pub fn History.newest_fields(self) -> List<Text> {
 
 pub fn History.position(self, name: Str) -> Size {
   @versions.find_where(version => version.name == name)
-    else fail BadPair { message: "there's no version {name}" }
+    else fail BadVersion { message: "there's no version {name}" }
 }

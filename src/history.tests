@@ -24,7 +24,7 @@ test "a pair needs two versions, in the order of the history and not of their na
   history = parser.parse("version 9 field a text  version 10 move a to b  version 1 move b to c")
   expect history.between("9", "10").changes() == [Change.move("a", "b")]
   expect history.between("10", "1").changes() == [Change.move("b", "c")]
-  expect history.between("1", "9") fails BadPair { .. }
-  expect history.between("10", "10") fails BadPair { .. }
-  expect history.between("", "10") fails BadPair { .. }
+  expect history.between("1", "9") fails BadVersion { .. }
+  expect history.between("10", "10") fails BadVersion { .. }
+  expect history.between("", "10") fails BadVersion { .. }
 }
