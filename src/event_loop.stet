@@ -32,6 +32,10 @@ pub spec fn no_event_was_lost() -> Bool {
 
 // With no path, it reads standard input.
 pub fn EventLoop.open(events: Path?) -> EventLoop {
+  claim if succeeds {
+    result.reader.lines_read == 0 and result.counts.total_refused == 0
+  }
+
   EventLoop { reader: LineReader.open(events), printer: Printer(), counts: Counts() }
 }
 
@@ -61,7 +65,7 @@ pub fn EventLoop.sum_up(self) -> u8 {
     complain("\"{@reader.name()}\" grew during the run, and what was added wasn't read")
   }
 
-  refused = @counts.total_refused()
+  refused = @counts.total_refused
   if refused > 0 { complain("refused {refused.with_noun("event", "events")}") }
   if @was_stopped or grew or refused > 0 { events_left_out } else { 0 }
 }
@@ -105,14 +109,14 @@ fn EventLoop.handle_lines(
   claim before EventLoop.read_line(_) { each_outcome_was_sent() }
 
   claim if succeeds {
-    @counts.total_refused() == old @counts.total_refused() + EventLoop.refuse.calls.size
-      and (@counts.total_refused() > old @counts.total_refused() or no_event_was_lost())
+    @counts.total_refused == old @counts.total_refused + EventLoop.refuse.calls.size
+      and (@counts.total_refused > old @counts.total_refused or no_event_was_lost())
   }
 
   while @read_line() is some(line) {
     invariant @reader.lines_read == old @reader.lines_read + EventLoop.read_line.calls.size
-    invariant @counts.total_refused() == old @counts.total_refused() + EventLoop.refuse.calls.size
-    invariant @counts.total_refused() > old @counts.total_refused()
+    invariant @counts.total_refused == old @counts.total_refused + EventLoop.refuse.calls.size
+    invariant @counts.total_refused > old @counts.total_refused
       or convert_line never returned :refused(_, _)
 
     if line.is_blank() { continue }
@@ -133,6 +137,10 @@ spec fn each_outcome_was_sent() -> Bool {
 // Before it waits for more input, it prints the events that it has.
 fn EventLoop.read_line(edit self) -> Line? {
   claim if succeeds and result is none { @printer.batch.is_empty() }
+  claim if succeeds and result is some(line) {
+    line.number == @reader.lines_read == old @reader.lines_read + 1
+  }
+
   claim if succeeds {
     io.Reader.read_until.calls.size == 1 and match result {
       some(line) => last io.Reader.read_until returned some(bytes) and bytes == line.bytes
@@ -162,6 +170,12 @@ fn EventLoop.await_line(edit self) -> Line? {
 fn convert_line(line: Line, convert: fn([u8]) -> Outcome) -> Outcome { convert(line.contents()) }
 
 fn EventLoop.print(edit self, event: Event, take version: Text?) {
+  claim if succeeds {
+    last event_json.encode returned text
+      and (@printer.batch == old @printer.batch + text.bytes + ['\n']
+        or (Printer.flush returned _ and @printer.batch == text.bytes + ['\n']))
+  }
+
   text = event_json.encode(event)
   if not @printer.has_room_for(text) { @flush() }
   @printer.add(text, version)

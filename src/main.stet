@@ -165,7 +165,6 @@ fn convert_events(file: ConverterFile, input: Input) -> u8 {
 fn replay_events(span: History, input: Input) -> u8 {
   changes = span.changes()
   carrier = Carrier(span.schema.fields.keys(), () => span.newest_fields(), input.keep_extras)
-
   convert_input(input, line => {
     carrier.convert(event_json.parse(line), event => {
       span.schema.check(event)

@@ -12,15 +12,21 @@ pub fn Outcome.of(take version: Text?, convert: fn() -> Event fails BadEvent) ->
 }
 
 // A line is only counted once its event has been printed whole, or its refusal has been reported.
-pub type Counts { converted: Map<Text?, Int> = Map(), refused: Map<Text?, Int> = Map() }
+pub type Counts {
+  converted: Map<Text?, Size> = Map(),
+  refused: Map<Text?, Size> = Map(),
+  pub readonly total_refused: Size = 0,
+}
+  claim @total_refused == @refused.values().sum()
 
 pub fn Counts.new() -> Counts { Counts {} }
 
-pub fn Counts.add_converted(edit self, version: Text?) { @converted.increment(version) }
+pub fn Counts.add_converted(edit self, version: Text?) { @converted.get_or_insert(version, 0) += 1 }
 
-pub fn Counts.add_refused(edit self, version: Text?) { @refused.increment(version) }
-
-pub fn Counts.total_refused(self) -> Int { @refused.values().sum() }
+pub fn Counts.add_refused(edit self, version: Text?) {
+  @refused.get_or_insert(version, 0) += 1
+  @total_refused += 1
+}
 
 // Says what has become of each version's events, in the order of the history.
 pub fn Counts.by_version(self, history: History) -> List<Text> {

@@ -31,12 +31,12 @@ pub fn Printer.add(edit self, event: Str, take version: Text?) {
 
 // Counts the events that it prints whole. If it fails, the rest of the batch is dropped.
 pub fn Printer.flush(edit self, edit counts: Counts) {
+  claim counts.total_refused == old counts.total_refused
   claim if succeeds { @batch.is_empty() }
-  claim if succeeds and not (old @batch).is_empty() {
+  claim if succeeds {
     last Stdout.write_unbuffered(sent, _) returned :done and sent == old @batch
   }
 
-  if @batch.is_empty() { return }
   written = Stdout.write_unbuffered(@batch, time_to_finish_event.ms())
   printed = match written {
     :done => @versions.size
