@@ -10,6 +10,12 @@ fn kept(line: Str) -> Text {
   carried(["a", "g.x", "h.x"], ["b", "g.y", "g.k.y", "h"], line)
 }
 
+fn rejoined(line: Str) -> Text { carried(["a"], ["g.x", "g.h.y"], line) }
+
+pub fn clash_of(extra: Str, place: Str) -> Text {
+  "this version has no field \"{extra}\", and as an extra it would clash with the target's {place}"
+}
+
 test "an extra may hold any JSON, which is written as an any value is" {
   value = each("null", `{}`, "[]", "1.50", `""`, `{"z":{},"a.b":[1E400]}`)
   expect kept(`{"a":1,"x":` + value + `,"g":{"x":2,"z":` + value + "}}")
@@ -32,10 +38,6 @@ test "a group isn't an extra, and a line that can't be read is still refused" {
   expect kept(each(`{"x":1,"x":1}`, `{"x":{"y":1,"y":1}}`)) == "has a duplicate key in an object"
 }
 
-fn clash_of(extra: Str, place: Str) -> Text {
-  "this version has no field \"{extra}\", and as an extra it would clash with the target's {place}"
-}
-
 test "an extra can't replace a field or a group of the target, or lie inside a field" {
   value = each("1", "null", `{}`, `{"z":1}`)
   expect kept(`{"b":` + value + "}") == clash_of("b", "field b")
@@ -45,8 +47,6 @@ test "an extra can't replace a field or a group of the target, or lie inside a f
   expect kept(`{"h":{"z":` + value + "}}") == clash_of("h.z", "field h")
   expect kept(`{"bb":1,"g":{"b":2,"k-":3}}`) == `{"bb":1,"g":{"b":2,"k-":3}}`
 }
-
-fn rejoined(line: Str) -> Text { carried(["a"], ["g.x", "g.h.y"], line) }
 
 test "an object joins the target's group only if none of it would be lost" {
   line = `{"g":{"e":{},"h":{"z":{"b.":1,"a":2}}}}`
