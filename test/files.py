@@ -12,16 +12,16 @@ FEED = [PROGRAM, "feed", "history", "2", "--stamp", "v", "--unstamped", "1"]
 REASON, TOTAL = b"upgrades: line 2: a can't be 1\n", b"upgrades: refused 1 event\n"
 
 
-def check_rejects(rejects, way):
+def check_rejects(rejects, role, way, old, options):
     """Whatever the rejects are called, none of the run's other files loses a byte."""
-    header, old = b"header\n" if way == "partly read" else b"", b"old\n"
+    header = b"header\n" if way == "partly read" else b""
     before = {"history": HISTORY, "events": header + GOOD + BAD, "output": old, "log": old}
     for name, contents in before.items():
         Path(name).write_bytes(contents)
         Path(f"hard_{name}").unlink(missing_ok=True)
         os.link(name, f"hard_{name}")
 
-    command = FEED + ["--rejects", rejects] + ["events"] * (way == "named")
+    command = FEED + ["--rejects", rejects, *options] + ["events"] * (way == "named")
     mode = "r+" if way == "writable" else "r"
     with open("events", mode) as events, open("output", "a") as output, open("log", "a") as log:
         os.lseek(events.fileno(), len(header), os.SEEK_SET)
@@ -31,26 +31,29 @@ def check_rejects(rejects, way):
     after = {name: Path(name).read_bytes() for name in before}
     # A link to the log is written through standard error, and so replaces nothing.
     if rejects in ["/dev/stderr", "/dev/fd/2", "soft_stderr", "soft_log"]:
-        added = {"output": CONVERTED, "log": REASON + BAD + TOTAL}
+        counts = b"version 1: 1 converted, 1 refused\n" if "--counts" in options else b""
+        added = {"output": CONVERTED, "log": REASON + BAD + TOTAL + counts}
         assert code == 1, (command, after)
     else:
-        added = {"log": after["log"].splitlines(keepends=True)[-1]}
-        assert code == 2 and b" would replace the " in added["log"], (command, after)
+        added = {"log": f"upgrades: writing {rejects} would replace the {role}\n".encode()}
+        assert code == 2, (command, after)
     assert after == {name: before[name] + added.get(name, b"") for name in before}, (command, after)
 
 
 def check_all_rejects():
-    files = ["history", "events", "output", "log"]
+    roles = {"history": "history", "events": "events", "output": "output", "log": "error output"}
     os.symlink(".", "here")
     os.symlink("/dev/stderr", "soft_stderr")
-    for name in files:
+    for name in roles:
         os.symlink(name, f"soft_{name}")
 
     spellings = ["", "./", f"{os.getcwd()}/", "here/", "hard_", "soft_"]
-    names = [spelling + name for spelling, name in product(spellings, files)]
-    names += ["/dev/stdout", "/dev/fd/1", "/dev/stderr", "/dev/fd/2", "soft_stderr"]
-    for rejects, way in product(names, ["named", "redirected", "writable", "partly read"]):
-        check_rejects(rejects, way)
+    names = {spelling + name: roles[name] for spelling, name in product(spellings, roles)}
+    names |= dict.fromkeys(["/dev/stdout", "/dev/fd/1"], "output")
+    names |= dict.fromkeys(["/dev/stderr", "/dev/fd/2", "soft_stderr"], "error output")
+    ways = ["named", "redirected", "writable", "partly read"]
+    for name, *case in product(names, ways, [b"old\n", b""], [[], ["--counts"]]):
+        check_rejects(name, names[name], *case)
 
 
 def add(contents, name="events"):
@@ -109,6 +112,7 @@ def check_all_growth():
     commands = [
         [PROGRAM, "convert", "out/1-to-2.json"],
         [PROGRAM, "replay", "history", "1:2"],
+        FEED,
         FEED + ["--rejects", "rejects", "--counts"],
     ]
     inputs = [GOOD * 30_000, GOOD + BAD + GOOD * 30_000]

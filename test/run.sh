@@ -1,5 +1,6 @@
 #!/bin/sh
 # Tries the built program, $PROGRAM, on real files and pipes. It runs in an empty folder.
+# files.py tries files that grow, and rejects that would replace a file.
 set -e
 
 cat > history <<'END'
@@ -30,14 +31,6 @@ check_long_input() {
 check_long_input out/1-to-2.json v1 v2
 check_long_input out/2-to-1.json v2 v1
 
-# Events that are added during a run fail it. The pipe holds the run up until they're there.
-many v1 > growing
-{ "$PROGRAM" feed history 2 growing --stamp v --unstamped 1 2> errors || echo $? > code; } |
-  { read -r first; head -n 5 growing > added; cat added >> growing; wc -l > count; }
-[ "$(cat count)" -eq 99999 ]
-grep -q grew errors
-[ "$(cat code)" = 1 ]
-
 # An event that can't be written fails the run.
 if [ -c /dev/full ] && "$PROGRAM" convert out/1-to-2.json v1 > /dev/full 2> errors; then
   echo "output was lost without a failing exit code"
@@ -54,34 +47,17 @@ code=0
 diff -r out unread
 [ "$code" = 2 ]
 
-# `feed` doesn't replace a file that it reads or prints to, whatever that's called.
+# A feed's rejects may go to a pipe. If they or the events can't be written, the run fails.
 feed() { "$PROGRAM" feed history 2 --stamp v --unstamped 1 "$@"; }
-check_stops() {
+check_cannot_run() {
   code=0
   feed "$@" 2> errors || code=$?
   [ "$code" = 2 ]
 }
 cat v1 v2 > mixed
-ln -s mixed linked
-ln history hard_linked
-check_stops mixed --rejects linked
-check_stops mixed --rejects hard_linked
-check_stops --rejects mixed < mixed
-check_stops mixed --rejects printed > printed
-cat v1 v2 | cmp - mixed
-
-# Nor does it replace its log.
-echo earlier > log
-code=0
-feed mixed --rejects log --counts > printed 2>> log || code=$?
-[ "$code" = 2 ]
-[ ! -s printed ]
-printf 'earlier\nupgrades: writing log would replace the error output\n' | cmp - log
-
-# Its rejects may go to a pipe. If they or the events can't be written, the run fails.
 feed mixed --rejects /dev/fd/4 4>&1 > /dev/null 2> errors | cmp - v2
 if [ -c /dev/full ]; then
-  check_stops mixed --rejects /dev/full > /dev/null
-  check_stops mixed --rejects v1 > /dev/full
+  check_cannot_run mixed --rejects /dev/full > /dev/null
+  check_cannot_run mixed --rejects v1 > /dev/full
   grep -q loc v1
 fi
