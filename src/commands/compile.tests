@@ -14,6 +14,74 @@ fn run_edited(history: Str, converter: Str, from: Str, to: Str, input: Str) -> C
   run_command("convert edited", input: input)
 }
 
+test "report prints each pair's report" with scenarios {
+  reports = """
+    Version 1 to version 2
+
+    Original fields
+      by: survives
+        goes to by
+      id: survives
+        goes to parcel
+      loc: survives
+        goes to country, depot
+      st: survives
+        goes to st
+
+    Direct converter
+      by = by
+      country = loc | before "/"
+      depot = loc | after "/"
+      parcel = id
+      st = st | map 1 => "PU", 2 => "ARR", 3 => "DEP"
+
+    Reverse converter: offered, since nothing is lost
+
+    Version 1 to version 4
+
+    Original fields
+      by: disappears
+        by is deleted in version 3
+      id: survives
+        goes to parcel
+      loc: partly disappears
+        goes to country
+        loses the part (loc | after "/")
+        depot is deleted in version 3
+      st: merges
+        goes to st
+        no longer told apart: 2, 3
+
+    Direct converter
+      by = "carrier"  (new, and unrelated to the old field of this name)
+      country = loc | before "/"
+      parcel = id
+      st = st | map 1 => "PU", 2 => "IT", 3 => "IT"
+
+    Reverse converter: not offered, since information is lost
+
+    """
+  with_tool(() => {
+    expect run_command("report fates 1:2 1:4") == CommandResult { stdout: reports }
+  })
+}
+
+test "a mistake in a history is reported, even if it comes after the pair" with scenarios {
+  with_tool(() => {
+    write_file(
+      "clash",
+      """
+        version 1  field id text  field ts text
+        version 2  rename ts to at
+        version 3
+          rename at to id
+        """,
+    )
+    expect run_command("report clash 1:2")
+      == cannot_run("clash:4:3: there's already a field named id")
+  })
+}
+
 test "compile saves the reports that report prints" with scenarios {
   with_tool(() => {
     written = ["1-to-3.json", "1-to-3.txt", "3-to-1.json", "1-to-6.json", "1-to-6.txt"]

@@ -72,6 +72,69 @@ test "a compiled converter prints what replay does" with scenarios {
   })
 }
 
+test "a converter of either direction refuses only the events that it can't take" with scenarios {
+  written = ["1-to-4.json", "1-to-4.txt", "1-to-2.json", "1-to-2.txt", "2-to-1.json"]
+  older = [
+    `{"id":"P1","loc":"DE/HAM","st":2,"by":"Ann"}`,
+    " ",
+    `{"id":"P2","loc":"NL","st":1,"by":null}`,
+    `{"id":"P3","loc":"/","st":1}`,
+  ]
+  newer = text_of([
+    `{"parcel":"P1","country":"DE","depot":"","st":"DEP"}`,
+    `{"parcel":"P2","country":"DE","st":"HELD"}`,
+    `{"parcel":"P3","country":"N/A","st":"PU"}`,
+    `{"parcel":"P4","country":"FR","depot":"LYS/2","st":"ARR","by":"Bo"}`,
+  ])
+
+  with_tool(() => {
+    expect run_command("compile fates 1:4 1:2 --out out")
+      == CommandResult { stdout: written.map(name => "wrote {name}\n").join("") }
+
+    forward = run_command("convert out/1-to-4.json", input: "\u{feff}" + older.join("\r\n"))
+    expect forward.exit_code == 1 and forward.stderr.contains("line 3: by can't be null")
+    expect forward.stdout == text_of([
+      `{"by":"carrier","country":"DE","parcel":"P1","st":"IT"}`,
+      `{"by":"carrier","country":"","parcel":"P3","st":"PU"}`,
+    ])
+
+    backward = run_command("convert out/2-to-1.json", input: newer)
+    expect backward.exit_code == 1 and backward.stderr.contains("refused 2 events")
+    expect backward.stdout == text_of([
+      `{"id":"P1","loc":"DE/","st":3}`,
+      `{"by":"Bo","id":"P4","loc":"FR/LYS/2","st":2}`,
+    ])
+  })
+}
+
+test "codes are told apart by their spelling, and a default doesn't replace null" with scenarios {
+  input = text_of([
+    `{"st":10}`,
+    `{"st":10.0,"grams":null}`,
+    `{"st":"10","grams":[1.50, 2E3]}`,
+    `{"st":1e1}`,
+  ])
+
+  with_tool(() => {
+    write_file(
+      "codes",
+      """
+        version 1  field st codes 10, 10.0, "10"  field grams optional any
+        version 2  map st 10 => "a"  10.0 => "b"  "10" => "c"  default grams = 0
+        """,
+    )
+    expect run_command("replay codes 1:2", input) == CommandResult {
+      exit_code: 1,
+      stdout: text_of([
+        `{"grams":0,"st":"a"}`,
+        `{"grams":null,"st":"b"}`,
+        `{"grams":[1.50,2E3],"st":"c"}`,
+      ]),
+      stderr: "upgrades: line 4: st can't be 1e1\nupgrades: refused 1 event\n",
+    }
+  })
+}
+
 test "bad events are reported by line, and the rest are still converted" with scenarios {
   bad_lines = [`{"id":"P3"}`, " ", `{"id":"P4","ts":"","loc":"","st":99}`, `{"service":"express"}`]
   with_tool(() => {

@@ -112,3 +112,19 @@ test "a stamp may share a group, and --unstamped is only for events that have no
     }
   })
 }
+
+test "a line that can't be read has no version, even with --unstamped" with scenarios {
+  input = text_of([
+    `{"v":1,"id":"P1","id":"P1","loc":"DE","st":1}`,
+    `{"id":"\ud800","loc":"DE","st":1}`,
+    `{"id":"P3","loc":"DE","st":3}`,
+    "[]",
+  ])
+
+  with_tool(() => {
+    ran = run_command("feed fates 4 --stamp v --unstamped 1 --counts", input)
+    expect ran.exit_code == 1 and ran.stderr.ends_with("\nno version: 3 refused\n")
+    expect ran.stdout
+      == text_of([`{"by":"carrier","country":"DE","parcel":"P3","st":"IT","v":"4"}`])
+  })
+}

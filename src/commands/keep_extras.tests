@@ -145,6 +145,26 @@ test "the reverse converter gives back an event whose extras were left behind by
   })
 }
 
+test "feed takes extras back to an older version, by that version's fields" with scenarios {
+  input = text_of([
+    `{"v":2,"parcel":"P1","seen":{"at":"08:15","beam":2},"scan":{"rssi":-70}}`,
+    `{"v":2,"parcel":"P2","seen":{"at":"08:16"},"id":"X"}`,
+  ])
+
+  with_tool(() => {
+    write_file("history", "{renamed_group}  rename id to parcel")
+    expect run_command("feed history 1 --stamp v --keep-extras --counts", input) == CommandResult {
+      exit_code: 1,
+      stdout: text_of([`{"id":"P1","scan":{"at":"08:15","rssi":-70},"seen":{"beam":2},"v":"1"}`]),
+      stderr: text_of([
+        refusal(2, clash_of("id", "field id")),
+        "upgrades: refused 1 event",
+        "version 2: 1 converted, 1 refused",
+      ]),
+    }
+  })
+}
+
 test "a group that's left behind is printed where a second feed would put it" with scenarios {
   event = `"id":"P1","scan":{"rssi":-70,"at":"08:15","a-b":1},"scan-id":7,"seen-id":8`
   fields = `"id":"P1","scan":{"a-b":1,"rssi":-70},"scan-id":7,"seen-id":8,"seen":{"at":"08:15"}`
