@@ -168,10 +168,10 @@ One rule is checked on every event: a reverse converter upgrades its answer agai
 
 These are only tested:
 
-- Histories, events and converter files are read and written correctly, and each single change does what the table above says.
+- Histories, events and converter files are read and written correctly, the input is cut into the right lines, and each single change does what the table above says.
 - Each command uses the versions and the converter that it was given. `compile` writes a reverse converter only when one can be built, and leaves no outdated one.
 - The rest of a report is true, and a pair that loses nothing does get a reverse converter.
-- A feed's stamps, counts and rejects are right, even when it's stopped, and its output can be fed in again unchanged.
+- A feed prints what its converters give. Its stamps, counts and rejects are right, even when it's stopped, and its output can be fed in again unchanged.
 - Extras are read, joined to groups and written as described above, and a file that grows is noticed.
 
 [NOTES.md](NOTES.md) has the finer rules, with one rare exception for reports and one for feeding the output in again.
